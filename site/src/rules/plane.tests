@@ -1,0 +1,33 @@
+fn at(x: Coordinate, y: Coordinate) -> Point { Point { x, y } }
+
+fn square(left: Coordinate, right: Coordinate) -> List<Edge> {
+  polygon([at(left, left), at(right, left), at(right, right), at(left, right)])
+}
+
+test "clearance is exact beside an edge and beyond each of its ends" {
+  edge = Edge { from: at(0, 0), to: at(100, 0) }
+  for point in [at(50, 50), at(-30, 40), at(130, -40)] {
+    expect edge.clears(point, 50)
+    expect not edge.clears(point, 51)
+  }
+}
+
+test "a notch is outside, even where the ray passes through a corner" {
+  notched = polygon([at(0, 0), at(100, 0), at(100, 100), at(50, 50), at(0, 100)])
+  expect encloses(notched, at(10, 50)) and encloses(notched, at(90, 80))
+  expect not encloses(notched, at(50, 80))
+  expect not encloses(notched, at(-10, 50)) and not encloses(notched, at(-10, 100))
+}
+
+test "a bow tie and a flattened triangle aren't simple" {
+  expect is_simple(square(0, 10))
+  expect not is_simple(polygon([at(0, 0), at(20, 30), at(20, 0), at(0, 10)]))
+  expect not is_simple(polygon([at(0, 0), at(5, 0), at(9, 0)]))
+}
+
+test "polygons are apart only if they neither cross nor come close" {
+  expect are_apart(square(0, 100), square(20, 70), 20)
+  expect not are_apart(square(0, 100), square(19, 70), 20)
+  expect not are_apart(square(19, 70), square(0, 100), 20)
+  expect not are_apart(square(0, 100), square(50, 150), 20)
+}
