@@ -1,0 +1,29 @@
+// Shapes whose answers can be worked out by hand, for the other tests to share.
+import ./curve { Knot }
+import ./design { Design, Metal, Radius, Weight }
+import ./plane { Coordinate, Point }
+
+pub fn corner(x: Coordinate, y: Coordinate) -> Knot { Knot { at: Point { x, y }, is_corner: true } }
+pub fn smooth(x: Coordinate, y: Coordinate) -> Knot { Knot { at: Point { x, y } } }
+
+pub fn box(left: Coordinate, bottom: Coordinate, right: Coordinate, top: Coordinate) -> List<Knot> {
+  [corner(left, bottom), corner(right, bottom), corner(right, top), corner(left, top)]
+}
+
+pub fn weight_at(x: Coordinate, y: Coordinate, radius: Radius, metal: Metal = :lead) -> Weight {
+  Weight { at: Point { x, y }, radius, metal }
+}
+
+// It's 1 m wide, 2 m tall and 100 mm thick, so it weighs 1,570 kg.
+pub fn slab() -> Design {
+  Design { outline: box(-500, -1000, 500, 1000), thickness: 100 }
+}
+
+// The lower half of a disc whose radius is 1 m. Its center of mass is 4/3π m below the origin.
+pub fn half_disc() -> Design {
+  outline: List<Knot> = [
+    corner(-1000, 0), smooth(-800, -600), smooth(-280, -960),
+    smooth(280, -960), smooth(800, -600), corner(1000, 0),
+  ]
+  Design { outline, thickness: 100 }
+}

@@ -1,0 +1,96 @@
+// A design that could be built. The page measures, rolls and exports nothing else.
+import ./curve
+import ./design { Design, Weight }
+import ./plane { Edge, encloses }
+import ./steel { Steel, have_wall_between, wall }
+
+// The plate that the piece is cut from has its middle at the origin.
+pub const half_width = 1500
+pub const half_height = 1300
+
+pub const most_knots = 32
+pub const most_holes = 6
+pub const most_weights = 8
+
+const least_knot_gap = 40
+
+pub table Flaw     | message: Str {
+  too_few_knots    | "A shape needs at least three points."
+  too_many_knots   | "A shape can have 32 points at most."
+  too_many_holes   | "Six holes is the most that it can have."
+  too_many_weights | "Eight weights is the most that it can hold."
+  crowded_knots    | "Those two points would be too close together."
+  off_plate        | "The outline would run off the plate."
+  tangled          | "That edge would run into itself."
+  hole_breaks_out  | "A hole needs 20 mm of steel all round it."
+  weight_shows     | "A weight needs 20 mm of steel all round it."
+}
+
+pub type Sculpture { pub readonly design: Design, pub readonly steel: Steel }
+  claim if Steel.from(@design) returns cut { @steel == cut }
+  claim every weight in @design.weights { @steel.buries(weight) }
+  claim every later in 0..@design.weights.size {
+    every earlier in 0..later {
+      have_wall_between(@design.weights[earlier], @design.weights[later])
+    }
+  }
+
+pub fn Sculpture.new(drawn: Design) -> Sculpture fails Flaw {
+  claim if succeeds { result.design == drawn }
+
+  check_counts(drawn)
+  cut = Steel.from(drawn)
+  check_edges(cut)
+  if not drawn.weights.all(weight => cut.buries(weight)) { fail Flaw.weight_shows }
+  if not are_separate(drawn.weights) { fail Flaw.weight_shows }
+  Sculpture { design: drawn, steel: cut }
+}
+
+fn check_counts(drawn: Design) {
+  if drawn.holes.size > most_holes { fail Flaw.too_many_holes }
+  if drawn.weights.size > most_weights { fail Flaw.too_many_weights }
+  check_knots(drawn.outline)
+  for hole in drawn.holes { check_knots(hole) }
+}
+
+fn check_knots(knots: [curve.Knot]) {
+  if knots.size < 3 { fail Flaw.too_few_knots }
+  if knots.size > most_knots { fail Flaw.too_many_knots }
+  for i, knot in knots {
+    gap_squared = plane.distance_squared(knot.at, knots[(i + 1) % knots.size].at)
+    if gap_squared < least_knot_gap * least_knot_gap { fail Flaw.crowded_knots }
+  }
+}
+
+fn check_edges(cut: Steel) {
+  if not cut.outline.all(is_on_plate) { fail Flaw.off_plate }
+  if not plane.is_simple(cut.outline) { fail Flaw.tangled }
+  for i, hole in cut.holes {
+    if not plane.is_simple(hole) { fail Flaw.tangled }
+    is_within = encloses(cut.outline, hole[0].from) and plane.are_apart(cut.outline, hole, wall)
+    is_alone = cut.holes[..i].all(other => are_side_by_side(hole, other))
+    if not (is_within and is_alone) { fail Flaw.hole_breaks_out }
+  }
+}
+
+fn is_on_plate(edge: Edge) -> Bool {
+  edge.from.x.abs() <= half_width and edge.from.y.abs() <= half_height
+}
+
+fn are_side_by_side(a: [Edge], b: [Edge]) -> Bool {
+  not encloses(a, b[0].from) and not encloses(b, a[0].from) and plane.are_apart(a, b, wall)
+}
+
+fn are_separate(weights: [Weight]) -> Bool {
+  claim result == every later in 0..weights.size {
+    every earlier in 0..later { have_wall_between(weights[earlier], weights[later]) }
+  }
+
+  for later in 0..weights.size {
+    for earlier in 0..later {
+      if not have_wall_between(weights[earlier], weights[later]) { return false }
+    }
+  }
+
+  true
+}
