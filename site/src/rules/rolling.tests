@@ -1,0 +1,36 @@
+import math { pi }
+import ./design { Design }
+import ./samples { corner, half_disc, slab, weight_at }
+
+test "a slab rests on each of its four sides, and tips over its corners" {
+  rolled = roll(Sculpture(slab()))
+
+  // A corner is atan(1/2), or 26.6°, from the long axis.
+  expect rolled.poses.map(pose => (pose.step, pose.left_reach, pose.right_reach))
+    == [(0, 266, 266), (900, 634, 634), (1800, 266, 266), (2700, 634, 634)]
+  expect rolled.heights[900].is_near(500.0, 0.001) and rolled.heights[1800].is_near(1000.0, 0.001)
+  expect rolled.stature(900.0).is_near(1000.0, 0.001)
+  expect rolled.home()?.step == upright
+}
+
+test "a half disc rests once on its curve and once on its flat" {
+  rolled = roll(Sculpture(half_disc()))
+  expect rolled.poses.map(pose => pose.step) == [0, 1800]
+  depth = 4000.0 / (3.0 * pi)
+  expect rolled.heights[step_at(60)].is_near(1000.0 - depth / 2.0, 0.01)
+  expect rolled.travel(2100.0).is_near(1000.0 * pi / 6.0 - depth / 2.0, 0.1)
+  expect rolled.travel(-1800.0).is_near(-1000.0 * (pi + 2.0), 0.1)
+}
+
+test "a weight on the right makes it lean to the right" {
+  // The weight counts as 146,234 mm² at (600, -300), and the disc's own moment is 2/3 m³ down.
+  rolled =
+    roll(Sculpture(Design { ..half_disc(), weights: [weight_at(600, -300, 200, :tungsten)] }))
+  expect rolled.home()?.step == upright + 70
+}
+
+test "the ground bridges a hollow in the outline" {
+  arch = [corner(-500, 0), corner(0, 300), corner(500, 0), corner(0, 900)]
+  rolled = roll(Sculpture(Design { outline: arch }))
+  expect rolled.poses.size == 3 and rolled.heights[upright].is_near(400.0, 0.001)
+}
