@@ -1,0 +1,46 @@
+// What it would take to tip a sculpture out of a resting pose.
+import ./poses { Pose, Side }
+import ./rolling { Roll, gravity }
+
+// People push at about this height, in millimeters, or at the top of a piece that is lower.
+const hand_height = 1200.0
+
+pub data Tip { side: Side, step: Int, degrees: F64, lift: F64, joules: F64, newtons: F64 }
+
+pub fn tip(roll: Roll, pose: Pose, side: Side) -> Tip {
+  step = pose.step + side.sign * pose.reach(side)
+  lift = poses.height_at(roll.heights, step) - roll.heights[pose.step]
+  Tip {
+    side,
+    step,
+    degrees: rolling.degrees(F64(pose.reach(side))),
+    lift,
+    joules: weight_in_newtons(roll) * lift / 1000.0,
+    newtons: push_needed(roll, pose.step, side, pose.reach(side)),
+  }
+}
+
+// The way over that takes the lighter push.
+pub fn easiest(roll: Roll, pose: Pose) -> Tip {
+  (left, right) = (tip(roll, pose, :left), tip(roll, pose, :right))
+  if left.newtons < right.newtons { left } else { right }
+}
+
+// The hardest level push that it takes to roll the piece slowly through this many steps.
+pub fn push_needed(roll: Roll, from: Int, side: Side, distance: Int) -> F64 {
+  var hardest = 0.0
+  for done in 0..distance {
+    step = if side == :right { from + done } else { from - done - 1 }
+    arm = min(hand_height, roll.stature(F64(step)))
+    hardest = max(hardest, F64(side.sign) * roll.slope(step) / arm)
+  }
+
+  hardest * weight_in_newtons(roll)
+}
+
+fn weight_in_newtons(roll: Roll) -> F64 { roll.kilograms * gravity / 1000.0 }
+
+// How far the plate can be tilted out of its own plane before it falls on its face.
+pub fn face_degrees(roll: Roll, pose: Pose, thickness: Int) -> F64 {
+  (F64(thickness) / 2.0).atan2(roll.heights[pose.step]).to_degrees()
+}

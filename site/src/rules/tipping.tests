@@ -1,0 +1,24 @@
+import ./design { Design }
+import ./samples { corner, slab }
+import ./sculpture { Sculpture }
+
+test "a standing slab tips when its center is lifted over a corner" {
+  roll = rolling.roll(Sculpture(slab()))
+  over = tip(roll, roll.poses[2], :left)
+  expect over.step == 1534 and over.degrees == 26.6
+  expect over.lift.is_near(118.03, 0.01) and over.joules.is_near(1817.9, 0.1)
+
+  // It weighs 15,402 N, on a lever of 0.5 m against the hand's 1.2 m.
+  expect over.newtons.is_near(6417.0, 15.0)
+  expect face_degrees(roll, roll.poses[2], 100).is_near(2.862, 0.001)
+}
+
+test "a low wedge is pushed at its top, and goes more easily over its blunt end" {
+  // It weighs 2,079 N, with its center 0.3 m from the left end and 0.6 m from the right.
+  wedge = Design { outline: [corner(0, 0), corner(900, 0), corner(0, 600)], thickness: 100 }
+  roll = rolling.roll(Sculpture(wedge))
+  home = roll.home() else panic("a wedge rests")
+  expect easiest(roll, home).side == :left
+  expect tip(roll, home, :left).newtons.is_near(1040.0, 3.0)
+  expect tip(roll, home, :right).newtons.is_near(2079.0, 3.0)
+}
