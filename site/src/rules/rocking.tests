@@ -1,0 +1,43 @@
+import ./samples { half_disc, slab }
+import ./sculpture { Sculpture }
+
+fn resting_step(roll: Roll, start: Motion) -> F64? {
+  var motion = start
+  for _ in 0..2400 {
+    motion = motion.after(roll, 1.0 / 60.0)
+    if motion.settled(roll) is some(still) { return still.step }
+  }
+
+  none
+}
+
+test "a half disc sways with the textbook's period" {
+  // For a radius of 1 m, 2π √((9π - 16) r / 8g) is 2.485 s.
+  roll = rolling.roll(Sculpture(half_disc()))
+  expect period(roll, roll.poses[1]) is some(seconds) and seconds.is_near(2.485, 0.01)
+  expect period(roll, roll.poses[0]) is none
+
+  // The moving piece keeps the same time: it passes upright at five quarters of a period.
+  released = Motion { step: 1850.0 }
+  expect released.after(roll, 3.08).step > 1800.0 and released.after(roll, 3.2).step < 1800.0
+}
+
+test "a slab returns from just short of its tipping point, and falls from just past it" {
+  roll = rolling.roll(Sculpture(slab()))
+  expect resting_step(roll, Motion { step: 2060.0 }) == 1800.0
+  expect resting_step(roll, Motion { step: 2072.0 }) == 2700.0
+  expect resting_step(roll, Motion { step: -272.0 }) == -900.0
+  expect [2060.0, 2072.0, -272.0].map(step => pose_under(roll, step)?.step else -1)
+    == [1800, 2700, 2700]
+}
+
+test "one nudge never tips a resting piece" {
+  roll = rolling.roll(Sculpture(each(slab(), half_disc())))
+  for pose in roll.poses {
+    for side in Side.all {
+      nudged = Motion { step: F64(pose.step) }.nudged(roll, side)
+      expect nudged.speed * F64(side.sign) > 0.0
+      expect resting_step(roll, nudged) == F64(pose.step)
+    }
+  }
+}
