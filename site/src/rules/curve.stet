@@ -9,6 +9,12 @@ const flatness = 1.0
 // A point that the curve passes through, either smoothly or with a sharp turn.
 pub data Knot { at: Point, is_corner: Bool = false }
 
+pub fn circle(center: Point, radius: Int) -> List<Knot> {
+  [(radius, 0), (0, radius), (-radius, 0), (0, -radius)].map(((x, y)) => Knot {
+    at: Point { x: center.x + x, y: center.y + y },
+  })
+}
+
 // The cubic Bézier curve from one knot to the next.
 pub data Span { from: Vector, leave: Vector, arrive: Vector, to: Vector }
 
