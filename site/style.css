@@ -12,12 +12,15 @@
   --gold: #ffd166;
 }
 
-body { background: var(--paper) }
+html, body { background: var(--paper) }
 main { max-width: 92rem; margin: 0 auto; padding: 1rem clamp(0.6rem, 2vw, 1.75rem) 2rem }
 
 .masthead { display: flex; flex-wrap: wrap; align-items: center; justify-content: space-between; gap: 0.5rem 2rem; margin-bottom: 0.9rem }
 .masthead h1 { margin: 0; font-size: clamp(1.5rem, 3vw, 2rem) }
 .masthead p { margin: 0; color: var(--muted-foreground) }
+
+.presets { display: flex; flex-wrap: wrap; --thumbnail: 2.6rem }
+.presets button { flex-direction: column; gap: 0.15rem; height: auto; padding: 0 0.6rem 0.3rem; font-size: 0.8rem }
 
 .bench { display: grid; grid-template-columns: minmax(0, 10fr) minmax(0, 12fr); gap: 1rem; align-items: start }
 .column { display: grid; grid-template-columns: minmax(0, 1fr); gap: 1rem }

@@ -1,3 +1,7 @@
+import ./rules/presets { Preset }
+import ./state/studio
+import ./state/sway
+import ./views/marks { Thumbnail }
 import ./views/park { Park }
 
 view Page() {
@@ -7,6 +11,7 @@ view Page() {
         <h1>"Rocking Sculpture Balance"</h1>
         <p>"Shape a slab of steel, and see how it rests, rocks and tips."</p>
       </hgroup>
+      <Presets/>
     </header>
     <div class="bench">
       <div class="column">
@@ -14,4 +19,21 @@ view Page() {
       </div>
     </div>
   </main>
+}
+
+view Presets() {
+  <div class="presets" role="group" aria-label="Start from a shape">
+    for preset in Preset.all {
+      <button
+        class="ghost"
+        on.click={
+          studio.start_from(preset)
+          sway.stand_up()
+        }
+      >
+        <Thumbnail drawn={preset.piece().design}/>
+        {preset.label}
+      </button>
+    }
+  </div>
 }

@@ -1,4 +1,5 @@
 // Turns the few points that a sculptor pulls into a fair, closed curve.
+import json { Json }
 import math { pi }
 import ./plane { Edge, Point }
 import ./vector { Vector }
@@ -7,7 +8,7 @@ import ./vector { Vector }
 const flatness = 1.0
 
 // A point that the curve passes through, either smoothly or with a sharp turn.
-pub data Knot { at: Point, is_corner: Bool = false }
+pub data Knot is Json { at: Point, is_corner: Bool = false }
 
 pub fn circle(center: Point, radius: Int) -> List<Knot> {
   [(radius, 0), (0, radius), (-radius, 0), (0, -radius)].map(((x, y)) => Knot {

@@ -1,4 +1,5 @@
 // What the sculptor has drawn. It may be impossible to build, which sculpture.stet decides.
+import json { Json }
 import ./curve { Knot }
 import ./plane { Point }
 
@@ -20,9 +21,9 @@ pub type Radius = Int where least_radius <= it <= most_radius
 pub type Thickness = Int where 50 <= it <= 400
 
 // A round pocket in the plate, filled with a denser metal.
-pub data Weight { at: Point, radius: Radius, metal: Metal }
+pub data Weight is Json { at: Point, radius: Radius, metal: Metal }
 
-pub data Design {
+pub data Design is Json {
   outline: List<Knot>,
   holes: List<List<Knot>> = [],
   weights: List<Weight> = [],

@@ -1,10 +1,11 @@
 // Exact geometry in whole millimeters, with y pointing up. Nothing here is rounded, so it can
 // decide what is solid steel and what isn't.
+import json { Json }
 
 pub type Coordinate = Int where -3000 <= it <= 3000
 pub type Distance = Int where 0 <= it <= 1000
 
-pub data Point { x: Coordinate, y: Coordinate }
+pub data Point is Json { x: Coordinate, y: Coordinate }
 pub data Edge { from: Point, to: Point }
 
 pub fn distance_squared(a: Point, b: Point) -> Int {

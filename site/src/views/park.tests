@@ -1,8 +1,7 @@
-import test_tabs { BrowserTab, css, open_blank_tab, open_tab, wait }
+import test_tabs { open_blank_tab, open_tab, wait }
+import ../browsing { lean }
 
 with test_tabs
-
-fn lean(tab: BrowserTab) -> Text { tab.texts(css("#lean-now")).join("") }
 
 test "the page opens with a sway, unless the visitor has asked for less motion" {
   is_calm = each(true, false)
