@@ -27,7 +27,20 @@ main { max-width: 92rem; margin: 0 auto; padding: 1rem clamp(0.6rem, 2vw, 1.75re
 
 .panel { background: var(--card); border: 1px solid var(--border); border-radius: 12px; overflow: hidden }
 .panel > header { display: flex; flex-wrap: wrap; align-items: center; gap: 0.4rem; min-height: 3rem; padding: 0.5rem 1rem }
-.panel h2 { margin: 0 auto 0 0; font-size: 1.2rem }
+.panel h2 { margin: 0 auto 0 0; font: 600 1.2rem var(--font-heading) }
+
+.pose-number {
+  display: inline-grid;
+  place-content: center;
+  flex: none;
+  width: 1.25rem;
+  height: 1.25rem;
+  border-radius: 50%;
+  background: var(--rest);
+  color: var(--card);
+  font-size: 0.75rem;
+  font-weight: 700;
+}
 
 @media (max-width: 60rem) {
   .bench { grid-template-columns: minmax(0, 1fr) }

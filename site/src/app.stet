@@ -1,6 +1,7 @@
 import ./rules/presets { Preset }
 import ./state/studio
 import ./state/sway
+import ./views/chart { Chart }
 import ./views/marks { Thumbnail }
 import ./views/park { Park }
 
@@ -16,6 +17,7 @@ view Page() {
     <div class="bench">
       <div class="column">
         <Park/>
+        <Chart/>
       </div>
     </div>
   </main>
