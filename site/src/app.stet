@@ -4,6 +4,7 @@ import ./state/sway
 import ./views/chart { Chart }
 import ./views/marks { Thumbnail }
 import ./views/park { Park }
+import ./views/summary { Summary }
 
 view Page() {
   <main>
@@ -16,6 +17,7 @@ view Page() {
     </header>
     <div class="bench">
       <div class="column">
+        <Summary/>
         <Park/>
         <Chart/>
       </div>

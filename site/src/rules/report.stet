@@ -1,0 +1,55 @@
+// Says in plain words how a sculpture behaves.
+import ./figures { quantity }
+import ./poses { Pose }
+import ./rocking
+import ./rolling { Roll }
+import ./tipping
+
+pub type Tone = good | fair | poor
+pub data Verdict { tone: Tone, headline: Text, detail: Text }
+
+// These are rough figures for a steady push, in newtons.
+const child_push = 100.0
+const adult_push = 400.0
+
+// A piece that leans by more than this many degrees is lying down.
+const most_lean = 45.0
+
+pub fn pushers(newtons: F64) -> Text {
+  if newtons <= child_push { return "a child" }
+  (newtons / adult_push).ceil().to_int_clamped().with_noun("adult", "adults")
+}
+
+pub fn verdict(roll: Roll) -> Verdict {
+  home = roll.home() else return poor(
+    "It has no stable pose.",
+    "It rolls like a wheel. Cut a hole or hide a weight.",
+  )
+
+  lean = rolling.lean_at(F64(home.step))
+  if lean.abs() > most_lean {
+    advice = "Widen the base, or cut steel from the top."
+    return poor("It won’t stand up.", "Its nearest rest is {figures.lean(lean)}. {advice}")
+  }
+
+  standing_verdict(roll, home, if lean == 0.0 { "upright" } else { "leaning {figures.lean(lean)}" })
+}
+
+fn standing_verdict(roll: Roll, home: Pose, stance: Str) -> Verdict {
+  if roll.poses.size == 1 {
+    detail = "It has just one resting pose, so it rolls back from any other."
+    return Verdict { tone: :good, headline: "It always comes back, {stance}.", detail }
+  }
+
+  over = tipping.easiest(roll, home)
+  risk = "It tips if it’s rolled {over.degrees.to_fixed(1)}° to the {over.side.name}, which takes"
+    + " {quantity(over.newtons, "N")}: about {pushers(over.newtons)}."
+  if over.newtons <= adult_push { return poor("One person could tip it over.", risk) }
+  if rocking.is_planted(roll.outline, home.step) {
+    return Verdict { tone: :fair, headline: "It stands {stance}, but won’t sway.", detail: risk }
+  }
+
+  Verdict { tone: :good, headline: "It sways and comes back, {stance}.", detail: risk }
+}
+
+fn poor(headline: Str, detail: Str) -> Verdict { Verdict { tone: :poor, headline, detail } }

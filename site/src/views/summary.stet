@@ -1,0 +1,34 @@
+// The verdict on the piece, and its main figures.
+import ../rules/curve
+import ../rules/figures { quantity }
+import ../rules/poses { Pose }
+import ../rules/report
+import ../rules/rocking
+import ../rules/tipping
+import ../state/studio
+
+pub view Summary() {
+  live verdict = report.verdict(studio.roll)
+  live meters = curve.bounds(studio.roll.outline).size() / 1000.0
+
+  <section class="panel summary {@verdict.tone.name}" aria-label="How it behaves">
+    <p id="verdict"><strong>{@verdict.headline}</strong><span>{@verdict.detail}</span></p>
+    <dl>
+      <Figure name="Size" text="{@meters.x.to_fixed(2)} × {@meters.y.to_fixed(2)} m"/>
+      <Figure name="Mass" text={quantity(studio.roll.kilograms, "kg")}/>
+      if studio.roll.home() is some(home) { <HomeFigures home={home}/> }
+    </dl>
+  </section>
+}
+
+view HomeFigures(home: Pose) {
+  live period = rocking.period(studio.roll, home).map(seconds => "{seconds.to_fixed(1)} s")
+  live face = tipping.face_degrees(studio.roll, home, studio.piece.design.thickness)
+
+  <Figure name="One sway" text={@period else "none"}/>
+  <Figure name="Falls on its face at" text="{@face.to_fixed(1)}°"/>
+}
+
+view Figure(name: Str, text: Str) {
+  <div><dt>{name}</dt><dd>{text}</dd></div>
+}
