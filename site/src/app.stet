@@ -4,6 +4,7 @@ import ./state/sway
 import ./views/chart { Chart }
 import ./views/marks { Thumbnail }
 import ./views/park { Park }
+import ./views/pose_table { PoseTable }
 import ./views/summary { Summary }
 
 view Page() {
@@ -20,6 +21,7 @@ view Page() {
         <Summary/>
         <Park/>
         <Chart/>
+        <PoseTable/>
       </div>
     </div>
   </main>

@@ -1,0 +1,29 @@
+import test_tabs { css, wait }
+import ../browsing { lean, open_with, text_of }
+import ../rules/design { Design }
+import ../rules/samples { corner, slab }
+
+with test_tabs
+
+test "a slab's four poses are listed once each, in rolling order" {
+  tab = open_with(slab())
+  expect text_of(tab, "#poses-title") == "4 ways to rest"
+  expect text_of(tab, ".pose b") == "upside down | 90.0° left | upright | 90.0° right"
+  expect tab.texts(css(".pose small"))[1..3] == ["center at 500 mm", "center at 1,000 mm"]
+
+  tab.click(css(".pose", showing: "90.0° left"))
+  wait(1s)
+  expect lean(tab) == "90.0° left"
+  expect text_of(tab, ".pose[aria-pressed=true] b") == "90.0° left"
+}
+
+test "a wedge shows a different tipping point on each side" {
+  // It weighs 2,079 N. Its center is 200 mm up, 300 mm from the left end and 600 from the right.
+  wedge = Design { outline: [corner(0, 0), corner(900, 0), corner(0, 600)], thickness: 100 }
+  tab = open_with(wedge)
+  expect tab.texts(css(".pose b"))[1] == "upright"
+  expect tab.texts(css(".tip-left b"))[1] == "56.3°, by 3 adults"
+  expect tab.texts(css(".tip-left small"))[1] == "1,039 N · 334 J · lifts 161 mm"
+  expect tab.texts(css(".tip-right b"))[1] == "71.6°, by 6 adults"
+  expect tab.texts(css(".tip-right small"))[1] == "2,079 N · 899 J · lifts 432 mm"
+}
