@@ -1,0 +1,36 @@
+import ./samples { box, corner, slab, smooth, weight_at }
+
+fn pierced() -> Design {
+  Design { ..slab(), holes: [box(0, 400, 200, 600)], weights: [weight_at(0, -500, 100)] }
+}
+
+test "a move shifts just the part that's held" {
+  shift = Vector { x: 10.0, y: -20.0 }
+  expect moved(pierced(), :hole(0), shift)
+    == Design { ..pierced(), holes: [box(10, 380, 210, 580)] }
+  expect moved(pierced(), :weight(0), shift).weights == [weight_at(10, -520, 100)]
+  expect moved(pierced(), :knot(:hole(0), 1), shift).holes[0][..2]
+    == [corner(0, 400), corner(210, 380)]
+}
+
+test "a hole grows about its middle, and a weight stops at its limits" {
+  expect resized(pierced(), :hole(0), 1.5).holes == [box(-50, 350, 250, 650)]
+  expect resized(pierced(), :weight(0), 0.1).weights[0].radius == 20
+}
+
+test "a new knot goes in the middle of its span, and can be taken out again" {
+  budded = with_knot_after(slab(), :outline, 3)
+  expect budded.outline[4] == smooth(-500, 0)
+  expect without(budded, :knot(:outline, 4)) == slab()
+}
+
+test "new holes and weights fit, or aren't offered" {
+  var piece = Sculpture(pierced())
+  for _ in 0..5 {
+    piece = Sculpture(with_new_hole(piece) else panic("there's room for a hole"))
+    piece = Sculpture(with_new_weight(piece) else panic("there's room for a weight"))
+  }
+
+  rod = Sculpture(Design { outline: box(0, 0, 70, 1000) })
+  expect with_new_hole(rod) is none and with_new_weight(rod) is none
+}
