@@ -1,3 +1,4 @@
+import widgets/tooltips
 import ./rules/presets { Preset }
 import ./state/studio
 import ./state/sway
@@ -6,6 +7,7 @@ import ./views/marks { Thumbnail }
 import ./views/park { Park }
 import ./views/pose_table { PoseTable }
 import ./views/summary { Summary }
+import ./views/workbench { Workbench }
 
 view Page() {
   <main>
@@ -18,12 +20,16 @@ view Page() {
     </header>
     <div class="bench">
       <div class="column">
+        <Workbench/>
+      </div>
+      <div class="column">
         <Summary/>
         <Park/>
         <Chart/>
         <PoseTable/>
       </div>
     </div>
+    <tooltips.Tooltips/>
   </main>
 }
 

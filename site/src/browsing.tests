@@ -21,3 +21,16 @@ pub fn saved_design(tab: BrowserTab) -> Design {
 
 pub fn text_of(tab: BrowserTab, selector: Str) -> Text { tab.texts(css(selector)).join(" | ") }
 pub fn lean(tab: BrowserTab) -> Text { text_of(tab, "#lean-now") }
+
+// A test points at an SVG in its own units, which on the board are millimeters with y going down.
+pub fn point_to(tab: BrowserTab, x: Int, y: Int) { tab.point_at(css("#board"), F64(x), F64(-y)) }
+
+pub fn press_on(tab: BrowserTab, x: Int, y: Int) {
+  point_to(tab, x, y)
+  tab.pointer_down()
+}
+
+pub fn drop_on(tab: BrowserTab, x: Int, y: Int) {
+  point_to(tab, x, y)
+  tab.pointer_up()
+}

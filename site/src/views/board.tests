@@ -1,0 +1,66 @@
+import json
+import test_tabs { css }
+import ../browsing { drop_on, open_with, point_to, press_on, saved_design, text_of }
+import ../rules/design { Design }
+import ../rules/samples { box, corner, half_disc, slab, smooth, weight_at }
+
+with test_tabs
+
+test "a corner is pulled, as one step that can be undone and redone" {
+  tab = open_with(slab())
+  press_on(tab, 500, 1000)
+  point_to(tab, 700, 900)
+  drop_on(tab, 1000, 1000)
+  expect saved_design(tab).outline[2] == corner(1000, 1000)
+
+  // The pull adds a triangle of 0.5 m², whose center is at (667, 333), to the slab's 2 m².
+  expect tab.attribute(css("#board .center-mark"), "transform") == "translate(133.33 66.67)"
+  tab.click("Undo")
+  expect saved_design(tab) == slab() and tab.is_disabled("Undo")
+  tab.click("Redo")
+  expect saved_design(tab).outline[2] == corner(1000, 1000)
+}
+
+test "a new point is pulled out of an edge, and a hole is moved and then reshaped" {
+  tab = open_with(Design { ..slab(), holes: [box(-200, 0, 200, 400)] })
+  press_on(tab, 0, -1000)
+  drop_on(tab, 0, -1100)
+  expect saved_design(tab).outline[1] == smooth(0, -1100)
+  press_on(tab, 0, 200)
+  drop_on(tab, 100, 300)
+  expect saved_design(tab).holes == [box(-100, 100, 300, 500)]
+  press_on(tab, -100, 500)
+  drop_on(tab, -300, 800)
+  expect saved_design(tab).holes[0][3] == corner(-300, 800)
+}
+
+test "a weight that's dragged out of the steel stays where it last fitted" {
+  tab = open_with(Design { ..slab(), weights: [weight_at(0, -500, 100)] })
+  press_on(tab, 0, -500)
+  point_to(tab, 300, -500)
+  point_to(tab, 450, -500)
+  expect text_of(tab, "#refusal") == "A weight needs 20 mm of steel all round it."
+  tab.pointer_up()
+  expect saved_design(tab).weights == [weight_at(300, -500, 100)]
+  expect tab.count(css("#refusal")) == 0
+}
+
+test "a second finger is ignored, and a canceled touch puts everything back" {
+  tab = open_with(slab())
+  tab.finger_down(css("#board"), 500.0, -1000.0)
+  tab.finger_down(css("#board"), 20.0, 20.0, finger: 2)
+  tab.finger_up(finger: 2)
+  tab.finger_move(css("#board"), 1000.0, -1000.0)
+  expect tab.texts(css(".summary dd"))[0] == "1.50 × 2.00 m"
+  tab.cancel_touch()
+  expect tab.texts(css(".summary dd"))[0] == "1.00 × 2.00 m" and tab.is_disabled("Undo")
+}
+
+test "another tab's save ends a drag, and isn't overwritten by it" {
+  tab = open_with(slab())
+  press_on(tab, 500, 1000)
+  point_to(tab, 700, 900)
+  tab.store(:local, "design", json.encode(half_disc()))
+  drop_on(tab, 800, 900)
+  expect saved_design(tab) == half_disc() and tab.is_disabled("Undo")
+}
