@@ -1,5 +1,6 @@
 import widgets/tooltips
 import ./rules/presets { Preset }
+import ./state/commands
 import ./state/studio
 import ./state/sway
 import ./views/chart { Chart }
@@ -10,7 +11,7 @@ import ./views/summary { Summary }
 import ./views/workbench { Workbench }
 
 view Page() {
-  <main>
+  <main on.keydown={commands.press_anywhere(event)}>
     <header class="masthead">
       <hgroup>
         <h1>"Rocking Sculpture Balance"</h1>

@@ -1,12 +1,20 @@
 // The drawing board, with the tools above and below it.
 import icons { Icon }
+import ../rules/design { Design, Thickness }
+import ../state/commands
 import ../state/studio
 import ./board { Board }
+import ./inspector { Inspector }
+
+const stock_thicknesses = [50, 75, 100, 150, 200, 300, 400]
 
 pub view Workbench() {
   <section class="panel" aria-labelledby="board-title">
     <header>
       <h2 id="board-title">"Drawing board"</h2>
+      <button class="small" on.click={commands.cut_hole()}>"Cut a hole"</button>
+      <button class="small" on.click={commands.hide_weight()}>"Hide a weight"</button>
+      <ThicknessChoice/>
       <button
         class="small ghost icon"
         aria-label="Undo"
@@ -26,9 +34,22 @@ pub view Workbench() {
         <Icon name={icons.redo_2}/>
       </button>
     </header>
-    <div class="sheet">
+    <div class="sheet" on.keydown={commands.press_on_board(event)}>
       <Board/>
       if studio.refusal is some(refusal) { <p id="refusal" role="alert">{refusal.message}</p> }
     </div>
+    <div class="inspector"><Inspector/></div>
   </section>
+}
+
+view ThicknessChoice() {
+  fn choose(thickness: Thickness) {
+    studio.change(Design { ..studio.piece.design, thickness }, studio.selection)
+  }
+
+  <select aria-label="Thickness" value={studio.piece.design.thickness} on.change={choose(value)}>
+    for thickness in stock_thicknesses {
+      <option value="{thickness}">"{thickness} mm thick"</option>
+    }
+  </select>
 }
