@@ -1,0 +1,114 @@
+// Suggests ballast for a wanted lean. A search proposes pockets, and a plan is given out only once
+// the piece has been rebuilt with them and rolled.
+import math { pi }
+import ./curve { Span }
+import ./design { Design, Metal, Weight, least_radius, most_radius }
+import ./mass { Moments }
+import ./poses
+import ./rocking
+import ./rolling
+import ./room { Spot }
+import ./sculpture { Sculpture }
+import ./steel
+import ./vector { Vector }
+
+const most_pockets = 4
+
+// The piece with its ballast. Nothing is added if it already has the lean.
+pub data Plan { piece: Sculpture, added: List<Weight> }
+
+pub fn suggest(piece: Sculpture, step: Int, metal: Metal) -> Plan? {
+  claim if result is some(plan) {
+    plan.piece.design.weights == piece.design.weights + plan.added
+      and Design { ..plan.piece.design, weights: piece.design.weights } == piece.design
+  }
+
+  claim if result is some(plan) {
+    every weight in plan.added { plan.piece.steel.buries(weight) }
+  }
+
+  claim if result is some(plan) { rests_at(plan.piece, step) }
+
+  var plan = Plan { piece, added: [] }
+  while not rests_at(plan.piece, step) {
+    if plan.added.size == most_pockets { return none }
+    weight = try next_weight(plan.piece, step, metal)
+    drawn = Design { ..plan.piece.design, weights: plan.piece.design.weights + [weight] }
+    plan.piece = Sculpture(drawn) catch _ { return none }
+    plan.added.push(weight)
+  }
+
+  plan
+}
+
+fn rests_at(piece: Sculpture, step: Int) -> Bool {
+  poses.is_stable(rolling.roll(piece).heights, step)
+}
+
+// The piece as it's held at the wanted lean. `pivot` is where its center of mass has to come to,
+// measured along the ground in the direction `right`.
+data Balance { outline: List<Span>, moments: Moments, step: F64, right: Vector, pivot: F64 }
+
+fn Balance.new(drawn: Design, step: Int) -> Balance {
+  (outline, moments, at) = (curve.spans(drawn.outline), mass.of_design(drawn), F64(step))
+  right = rolling.right_at(at)
+  var pivot = rolling.contact(outline, at).dot(right)
+  if rocking.is_planted(outline, step) {
+    // On a flat side, it's enough for the center of mass to be well in from each end.
+    heel = rolling.contact(outline, at - 1.0).dot(right)
+    toe = rolling.contact(outline, at + 1.0).dot(right)
+    inset = (toe - heel) / 10.0
+    pivot = moments.center().dot(right).clamp(heel + inset, toe - inset)
+  }
+
+  Balance { outline, moments, step: at, right, pivot }
+}
+
+// The moment about the pivot that ballast still has to supply.
+fn Balance.shortfall(self) -> F64 { @pivot * @moments.area - @moments.first.dot(@right) }
+
+fn Balance.lever(self, weight: Weight) -> F64 { Vector.from(weight.at).dot(@right) - @pivot }
+
+// The share of the shortfall that a weight makes up, which is negative on the wrong side.
+fn Balance.share(self, weight: Weight) -> F64 {
+  mass.of_weight(weight).area * @lever(weight) / @shortfall()
+}
+
+// The lightest pocket that finishes the job, or else the one that does the most toward it.
+fn next_weight(piece: Sculpture, step: Int, metal: Metal) -> Weight? {
+  balance = Balance(piece.design, step)
+  largest = room.spots(piece).map(spot => largest_at(spot, metal))
+  finishing = largest
+    .filter(weight => balance.share(weight) >= 1.0)
+    .map(weight => balance.trimmed(weight))
+    .filter(weight => fits(piece, weight) and balance.holds_with(weight))
+  if finishing.min_by(weight => weight.radius) is some(lightest) { return lightest }
+  largest
+    .filter(weight => 0.0 < balance.share(weight) < 1.0)
+    .max_by(weight => balance.share(weight))
+}
+
+fn largest_at(spot: Spot, metal: Metal) -> Weight {
+  Weight { at: spot.at, radius: min(spot.radius, most_radius), metal }
+}
+
+// Shrinks a weight that does too much. Its radius has to be whole, so it's rounded up, and the
+// weight then slides toward the pivot to make the balance exact.
+fn Balance.trimmed(self, weight: Weight) -> Weight {
+  radius = F64(weight.radius) / @share(weight).sqrt()
+  shrunk = Weight { ..weight, radius: radius.ceil().to_int_clamped(least_radius, most_radius) }
+  slide = @lever(shrunk) * (1.0 - 1.0 / @share(shrunk))
+  Weight { ..shrunk, at: (Vector.from(shrunk.at) - @right * slide).rounded() }
+}
+
+// A weight that's high up can balance the piece and yet leave it top-heavy.
+fn Balance.holds_with(self, weight: Weight) -> Bool {
+  center = (@moments + mass.of_weight(weight)).center()
+  here = rolling.height_of(@outline, center, @step)
+  [-1.0, 1.0].all(offset => rolling.height_of(@outline, center, @step + offset) > here)
+}
+
+fn fits(piece: Sculpture, weight: Weight) -> Bool {
+  piece.steel.buries(weight)
+    and piece.design.weights.all(other => steel.have_wall_between(other, weight))
+}
