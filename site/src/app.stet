@@ -4,6 +4,7 @@ import ./state/commands
 import ./state/studio
 import ./state/sway
 import ./views/chart { Chart }
+import ./views/lean_panel { LeanPanel }
 import ./views/marks { Thumbnail }
 import ./views/park { Park }
 import ./views/pose_table { PoseTable }
@@ -22,6 +23,7 @@ view Page() {
     <div class="bench">
       <div class="column">
         <Workbench/>
+        <LeanPanel/>
       </div>
       <div class="column">
         <Summary/>

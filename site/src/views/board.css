@@ -20,6 +20,7 @@ text { fill: #b4d2e5; font-size: 62px }
 .part[aria-pressed="true"] > * { stroke: var(--gold); stroke-width: 18 }
 .part[aria-pressed="true"] > .knot { fill: var(--gold) }
 
+.suggested { fill: #ffd16677; stroke: var(--gold); stroke-width: 12; stroke-dasharray: 36 24 }
 .refused { fill: none; stroke: #ff8b9b; stroke-width: 12; stroke-dasharray: 36 24 }
 
 @media (max-width: 32rem) {

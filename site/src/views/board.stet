@@ -5,6 +5,7 @@ import ../rules/picking
 import ../rules/rolling
 import ../rules/sculpture { half_height, half_width }
 import ../rules/vector { Vector }
+import ../state/advice
 import ../state/studio
 import ./marks { CenterMark }
 
@@ -48,6 +49,7 @@ pub view Board() {
       <GroundLine/>
       <path class="steel" d={figures.plate_path(studio.piece.design)}/>
       <Bodies/>
+      <Suggested/>
       <Refused/>
       <CenterMark at={studio.roll.center}/>
       for i, ring in picking.open_rings(studio.selection) key i {
@@ -140,6 +142,14 @@ view Selectable(part: Part, label: Str, children: view()) {
   >
     children()
   </g>
+}
+
+view Suggested() {
+  plan = advice.plan else return
+
+  for i, weight in plan.added key i {
+    <circle class="suggested" cx={weight.at.x} cy={weight.at.y} r={weight.radius}/>
+  }
 }
 
 view Refused() {

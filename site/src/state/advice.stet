@@ -1,0 +1,28 @@
+// The lean that the sculptor wants, and the ballast that would give it.
+import ../rules/ballast { Plan }
+import ../rules/design { Metal }
+import ../rules/rolling
+import ./studio
+
+pub var lean = 0
+pub var metal = Metal.tungsten
+pub var is_wanted = false
+
+// The plan follows the piece, so it's never stale. The search is too slow to run during a drag.
+pub live plan: Plan? = if @is_wanted and not studio.is_dragging {
+  ballast.suggest(studio.piece, rolling.step_at(@lean), @metal)
+} else {
+  none
+}
+
+pub fn ask(degrees: Int, filling: Metal) {
+  @lean = degrees
+  @metal = filling
+  @is_wanted = true
+}
+
+pub fn dismiss() { @is_wanted = false }
+
+pub fn accept() {
+  if @plan is some(chosen) { studio.change(chosen.piece.design, none) }
+}

@@ -1,0 +1,69 @@
+// Asks for a lean, and offers the ballast for it.
+import ../rules/design { Metal, Weight }
+import ../rules/figures { quantity }
+import ../rules/mass
+import ../rules/rolling
+import ../state/advice
+import ../state/studio
+import ./marks { Thumbnail }
+
+pub view LeanPanel() {
+  <section class="panel" aria-labelledby="lean-title">
+    <header>
+      <h2 id="lean-title">"The lean you want"</h2>
+      <div class="segmented" role="group" aria-label="Ballast">
+        for metal in Metal.all {
+          <button
+            class="small"
+            aria-pressed={advice.metal == metal}
+            on.click={advice.ask(advice.lean, metal)}
+          >
+            "With {metal.name}"
+          </button>
+        }
+      </div>
+    </header>
+    <div class="wish">
+      <Thumbnail drawn={studio.piece.design} step={rolling.step_at(advice.lean)}/>
+      <input
+        type="range"
+        aria-label="Wanted lean"
+        min="-20"
+        max="20"
+        value={advice.lean}
+        on.input={advice.ask(value, advice.metal)}
+      />
+      <b>{figures.lean(F64(advice.lean))}</b>
+    </div>
+    <div class="answer" tabindex="-1">
+      <p id="advice" role="status">{answer()}</p>
+      if not advice.is_wanted {
+        <button on.click={advice.ask(advice.lean, advice.metal)}>"Suggest ballast"</button>
+      } else if advice.plan is some(plan) and not plan.added.is_empty() {
+        <button class="ghost" on.click={advice.dismiss()}>"Dismiss"</button>
+        <button class="primary" on.click={advice.accept()}>"Add the ballast"</button>
+      }
+    </div>
+  </section>
+}
+
+fn answer() -> Text {
+  if not advice.is_wanted {
+    return "Choose a lean, and see where hidden ballast would give it."
+  }
+
+  if studio.is_dragging { return "Let go to see the ballast for this shape." }
+  plan = advice.plan else {
+    remedy = if advice.metal == :lead { "tungsten" } else { "a rounder base" }
+    return "No ballast was found for that lean. Try {remedy}, or a hole on the other side."
+  }
+
+  if plan.added.is_empty() { "It rests at that lean now." } else { describe(plan.added) }
+}
+
+fn describe(added: [Weight]) -> Text {
+  kilograms = added.sum(weight => mass.filling_kilograms(weight, studio.piece.design.thickness))
+  sizes = added.map(weight => "{2 * weight.radius}").join(" + ")
+  "Put {quantity(kilograms, "kg")} of {advice.metal.name} in {added.size.with_noun("pocket", "pockets")},"
+    + " {sizes} mm across, where the board shows gold."
+}
