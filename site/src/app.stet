@@ -6,6 +6,7 @@ import ./state/sway
 import ./views/chart { Chart }
 import ./views/lean_panel { LeanPanel }
 import ./views/marks { Thumbnail }
+import ./views/model_panel { ModelPanel }
 import ./views/park { Park }
 import ./views/pose_table { PoseTable }
 import ./views/summary { Summary }
@@ -24,6 +25,7 @@ view Page() {
       <div class="column">
         <Workbench/>
         <LeanPanel/>
+        <ModelPanel/>
       </div>
       <div class="column">
         <Summary/>
