@@ -30,9 +30,10 @@ pub fn easiest(roll: Roll, pose: Pose) -> Tip {
 pub fn push_needed(roll: Roll, from: Int, side: Side, distance: Int) -> F64 {
   var hardest = 0.0
   for done in 0..distance {
-    step = if side == :right { from + done } else { from - done - 1 }
+    step = from + side.sign * done
+    lever = if side == :right { roll.slope(step) } else { -roll.slope(step - 1) }
     arm = min(hand_height, roll.stature(F64(step)))
-    hardest = max(hardest, F64(side.sign) * roll.slope(step) / arm)
+    hardest = max(hardest, lever / arm)
   }
 
   hardest * weight_in_newtons(roll)

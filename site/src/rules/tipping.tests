@@ -22,3 +22,9 @@ test "a low wedge is pushed at its top, and goes more easily over its blunt end"
   expect tip(roll, home, :left).newtons.is_near(1040.0, 3.0)
   expect tip(roll, home, :right).newtons.is_near(2079.0, 3.0)
 }
+
+test "a lying slab takes the same push either way" {
+  roll = rolling.roll(Sculpture(slab()))
+  lying = roll.poses[1]
+  expect tip(roll, lying, :left).newtons.is_near(tip(roll, lying, :right).newtons, 0.001)
+}
