@@ -3,6 +3,7 @@ import ../rules/ballast { Plan }
 import ../rules/design { Metal }
 import ../rules/rolling
 import ./studio
+import ./sway
 
 pub var lean = 0
 pub var metal = Metal.tungsten
@@ -24,5 +25,10 @@ pub fn ask(degrees: Int, filling: Metal) {
 pub fn dismiss() { @is_wanted = false }
 
 pub fn accept() {
-  if @plan is some(chosen) { studio.change(chosen.piece.design, none) }
+  chosen = @plan else return
+  studio.change(chosen.piece.design, none)
+
+  // A piece that's standing sways to its new lean by itself, but a fallen one has to be lifted.
+  step = rolling.step_at(@lean)
+  if sway.pose?.step != step { sway.place(F64(step)) }
 }

@@ -33,3 +33,11 @@ test "a suggestion can be dismissed, and doesn't outlive its shape" {
   expect text_of(tab, "#advice").starts_with("No ballast was found")
   expect tab.count(css(".suggested")) == 0 and not tab.is_visible("Add the ballast")
 }
+
+test "a fallen piece is stood up to show its new lean" {
+  tab = open_with(half_disc())
+  tab.click(css(".pose", showing: "upside down"))
+  tab.type("Wanted lean", "3")
+  tab.click("Add the ballast")
+  expect lean(tab) == "3.0° right"
+}
