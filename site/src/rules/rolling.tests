@@ -1,5 +1,7 @@
 import math { pi }
 import ./design { Design }
+import ./editing
+import ./presets { Preset }
 import ./samples { corner, half_disc, slab, weight_at }
 
 test "a slab rests on each of its four sides, and tips over its corners" {
@@ -33,4 +35,32 @@ test "the ground bridges a hollow in the outline" {
   arch = [corner(-500, 0), corner(0, 300), corner(500, 0), corner(0, 900)]
   rolled = roll(Sculpture(Design { outline: arch }))
   expect rolled.poses.size == 3 and rolled.heights[upright].is_near(400.0, 0.001)
+}
+
+type Pull = Int where -12 <= it <= 12
+
+// The height of the center of mass, by trying many places on the outline for the lowest.
+fn plain_height(rolled: Roll, step: Int) -> F64 {
+  turn = -F64(step - 1800) * pi / 1800.0
+  places = rolled.outline.flat_map(span => List.filled_by(200, i => span.at(F64(i) / 200.0)))
+  places.map(place => (rolled.center - place).turned(turn).y).max() else 0.0
+}
+
+test "however a shape is pulled, its heights are right and its poses share out the whole turn" (
+  preset: Preset,
+  pulls: [(u8, Pull, Pull); 3],
+) {
+  set_time_limit(120s)
+  var piece = preset.piece()
+  for (choice, x, y) in pulls {
+    part = editing.Part.knot(:outline, Int(choice) % piece.design.outline.size)
+    shift = Vector { x: F64(x), y: F64(y) } * 37.0
+    piece = Sculpture(editing.moved(piece.design, part, shift)) catch _ { continue }
+  }
+
+  rolled = roll(piece)
+  expect rolled.poses.sum(pose => pose.left_reach + pose.right_reach) == steps
+  for pose in rolled.poses {
+    expect rolled.heights[pose.step].is_near(plain_height(rolled, pose.step), 0.05)
+  }
 }

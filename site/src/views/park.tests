@@ -1,5 +1,6 @@
-import test_tabs { open_blank_tab, open_tab, wait }
-import ../browsing { lean }
+import test_tabs { css, open_blank_tab, open_tab, wait }
+import ../browsing { lean, open_with }
+import ../rules/samples { slab }
 
 with test_tabs
 
@@ -25,4 +26,20 @@ test "a nudged piece sways that way, swings back and settles where it was" {
   expect lean(tab).ends_with("right")
   wait(30s)
   expect lean(tab) == at_rest
+}
+
+test "a slab that's dragged over and let go is drawn lying on the ground, beside where it stood" {
+  tab = open_with(slab())
+  standing = tab.bounding_box(css("#park .plate"))
+  tab.point_at(css("#park"), 0.0, -1000.0)
+  tab.pointer_down()
+  tab.point_at(css("#park"), 1520.0, -1000.0)
+  expect lean(tab) == "54.0° right"
+  expect (tab.attribute(css("#park .plate"), "transform") else "").starts_with("rotate(-5")
+  tab.pointer_up()
+  wait(5s)
+  lying = tab.bounding_box(css("#park .plate"))
+  expect lying.x.is_near(standing.x + standing.width, 2.0)
+  expect lying.width.is_near(standing.height, 1.0)
+  expect (lying.y + lying.height).is_near(tab.bounding_box(css("#park .ground")).y, 1.0)
 }
