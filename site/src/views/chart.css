@@ -1,4 +1,4 @@
-.chart { padding: 0 1.25rem 0.6rem 4.75rem; font-size: 0.78rem; color: var(--muted-foreground) }
+.chart { padding: 0 1.25rem 0.6rem 5.5rem; font-size: 0.78rem; color: var(--muted-foreground) }
 #plot { position: relative; height: 10.5rem; cursor: ew-resize; touch-action: pan-y; user-select: none }
 
 svg { display: block; width: 100%; height: 100% }

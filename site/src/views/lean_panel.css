@@ -3,4 +3,4 @@
 .wish b { width: 5.5rem; text-align: right; font-variant-numeric: tabular-nums }
 
 .answer { flex-wrap: wrap; justify-content: end; min-height: 3.5rem; outline: none }
-.answer p { flex: 1 1 15rem; margin: 0 }
+.answer p { flex: 1 1 18rem; margin: 0 }

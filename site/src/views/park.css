@@ -1,3 +1,8 @@
+/* Where the page has one column, it opens with the park. */
+@media (max-width: 60rem) {
+  .park { order: -1 }
+}
+
 .stage { position: relative }
 #park { display: block; width: 100%; cursor: grab; touch-action: pan-y; user-select: none }
 #park.held { cursor: grabbing }

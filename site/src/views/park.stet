@@ -14,7 +14,7 @@ const scene_width = 7600.0
 const slack = 1500.0
 
 pub view Park() {
-  <section class="panel" aria-labelledby="park-title">
+  <section class="panel park" aria-labelledby="park-title">
     <header>
       <h2 id="park-title">"In the park"</h2>
       <button class="small" on.click={sway.nudge(:left)}>

@@ -42,6 +42,10 @@ pub view PoseTable() {
         }
       }
     </data_table.Table>
+    <p class="muted">
+      "These are slow, steady pushes at hand height. Pushing in time with the sway takes much less,"
+      " so have an engineer check a piece that people will touch."
+    </p>
   </section>
 }
 

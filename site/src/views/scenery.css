@@ -9,4 +9,4 @@
 .lawn { fill: light-dark(#a8bf83, #36503f) }
 .ground { fill: light-dark(#57624c, #1d2822) }
 .meter { stroke: #fff; stroke-width: 14; opacity: 0.5 }
-.visitor { fill: light-dark(#47606b, #111a26); opacity: 0.7 }
+.visitor { fill: light-dark(#587580, #151f2c) }
