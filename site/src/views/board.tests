@@ -64,3 +64,11 @@ test "another tab's save ends a drag, and isn't overwritten by it" {
   drop_on(tab, 800, 900)
   expect saved_design(tab) == half_disc() and tab.is_disabled("Undo")
 }
+
+test "the ground is drawn where a leaning piece touches it" {
+  // This piece leans 7.0° to the right, so it touches at 1 m times (sin 7°, -cos 7°).
+  tab = open_with(Design { ..half_disc(), weights: [weight_at(600, -300, 200, :tungsten)] })
+  placed = tab.attribute(css("#ground-line"), "transform") else ""
+  expect placed.starts_with("translate(121.") and placed.contains(" -992.")
+  expect placed.contains("rotate(7")
+}

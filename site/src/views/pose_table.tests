@@ -15,6 +15,8 @@ test "a slab's four poses are listed once each, in rolling order" {
   wait(1s)
   expect lean(tab) == "90.0° left"
   expect text_of(tab, ".pose[aria-pressed=true] b") == "90.0° left"
+  picture = tab.attribute(css(".pose[aria-pressed=true] path"), "transform") else ""
+  expect picture.contains("rotate(90")
 }
 
 test "a wedge shows a different tipping point on each side" {
