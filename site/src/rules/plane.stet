@@ -49,9 +49,9 @@ pub proof fn clears_all_along(edge: Edge, point: Point, gap: Distance, share: In
   spec start = distance_squared(edge.from, point)
   spec length = distance_squared(edge.from, edge.to)
   spec along = edge.along(point)
+
+  // The squared distance is a parabola in the fraction.
   prove x * x + y * y == whole * whole * start - 2 * whole * share * along + share * share * length
-  prove distance_squared(edge.to, point) == start - 2 * along + length
-  prove edge.across(point) * edge.across(point) == start * length - along * along
   parabola_stays_up(start - gap * gap, along, length, share, whole)
 }
 
