@@ -1,8 +1,16 @@
-import test_tabs { css, wait }
+import test_tabs { BrowserTab, css, wait }
 import ../browsing { lean, open_with, text_of }
-import ../rules/samples { slab }
+import ../rules/design { Design }
+import ../rules/samples { corner, slab }
 
 with test_tabs
+
+// The whole degrees at which some marks stand on the plot.
+fn leans_of(tab: BrowserTab, marks: Str) -> List<F64> {
+  plot = tab.bounding_box(css("#plot"))
+  tab.bounding_boxes(css("#plot {marks}"))
+    .map(spot => ((spot.x + spot.width / 2.0 - plot.x) / plot.width * 360.0 - 180.0).round())
+}
 
 test "a slab's chart has four dips, with a crest over each corner" {
   tab = open_with(slab())
@@ -10,11 +18,15 @@ test "a slab's chart has four dips, with a crest over each corner" {
   points = tab.attribute(css("#plot polyline"), "points") else ""
   expect points.contains(" 25,86 ") and points.contains(" 50,27.75 ")
 
-  plot = tab.bounding_box(css("#plot"))
-  turns = ["#plot .pose-number", "#plot .crest", "#plot .ball"]
-    .flat_map(selector => tab.bounding_boxes(css(selector)))
-    .map(spot => ((spot.x + spot.width / 2.0 - plot.x) / plot.width * 360.0 - 180.0).round())
-  expect turns == [-180.0, -90.0, 0.0, 90.0, -153.0, -27.0, 27.0, 153.0, 0.0]
+  expect leans_of(tab, ".pose-number") == [-180.0, -90.0, 0.0, 90.0]
+  expect leans_of(tab, ".crest") == [-153.0, -27.0, 27.0, 153.0]
+  expect leans_of(tab, ".ball") == [0.0]
+}
+
+test "a wedge's crests aren't evenly spaced about its dips" {
+  tab = open_with(Design { outline: [corner(0, 0), corner(900, 0), corner(0, 600)] })
+  expect leans_of(tab, ".pose-number") == [-90.0, 0.0, 146.0]
+  expect leans_of(tab, ".crest") == [-56.0, 72.0, -143.0]
 }
 
 test "the chart holds the piece past its tipping point, and it falls when it's let go" {
