@@ -96,6 +96,8 @@ pub fn bounds(closed: [Span]) -> Bounds {
 
 // A polygon within 2 mm of the curve, on which questions of inside and outside are exact.
 pub fn flattened(knots: [Knot]) -> List<Edge> {
+  claim plane.is_closed(result)
+
   var corners = List<Point>()
   for span in spans(knots) {
     pieces = span.pieces_needed()

@@ -2,6 +2,8 @@
 // decide what is solid steel and what isn't.
 import json { Json }
 
+part proofs/inside
+
 pub type Coordinate = Int where -3000 <= it <= 3000
 pub type Distance = Int where 0 <= it <= 1000
 
@@ -12,8 +14,17 @@ pub fn distance_squared(a: Point, b: Point) -> Int {
   (a.x - b.x) * (a.x - b.x) + (a.y - b.y) * (a.y - b.y)
 }
 
+// Each edge ends where the next begins, and the last where the first does.
+pub spec fn is_closed(edges: [Edge]) -> Bool {
+  (every i in 1..edges.size { edges[i - 1].to == edges[i].from })
+    and (edges.is_empty() or edges[edges.size - 1].to == edges[0].from)
+}
+
 // The edges of the closed polygon that has these corners.
 pub fn polygon(corners: [Point]) -> List<Edge> {
+  claim is_closed(result) and result.size == corners.size
+  claim every i, edge in result { edge.from == corners[i] }
+
   List.filled_by(corners.size, i => Edge { from: corners[i], to: corners[(i + 1) % corners.size] })
 }
 
@@ -91,8 +102,22 @@ pub fn Edge.meets(self, other: Edge) -> Bool {
 }
 
 // A point is inside a polygon if a ray from it to the right crosses an odd number of edges.
+// proofs/inside.stet shows that this leaves out the open air, and can change only at an edge.
 pub fn encloses(edges: [Edge], point: Point) -> Bool {
+  claim result == (edges.count(edge => crosses_ray(edge, point)) % 2 == 1)
+
+  prove every edge in edges { edge.passes_right_of(point) == crosses_ray(edge, point) }
+  proof count_same(edges, edge => edge.passes_right_of(point), edge => crosses_ray(edge, point))
   edges.count(edge => edge.passes_right_of(point)) % 2 == 1
+}
+
+// Just one end is above the point, and the edge comes level with the point to the right of it. That
+// place is a mean of the two ends, in which each is weighted by the other's distance from the ray.
+spec fn crosses_ray(edge: Edge, point: Point) -> Bool {
+  (from, to) = (edge.from, edge.to)
+  (from.y > point.y) != (to.y > point.y)
+    and (from.x - point.x) * (to.y - point.y).abs() + (to.x - point.x) * (from.y - point.y).abs()
+      > 0
 }
 
 fn Edge.passes_right_of(self, point: Point) -> Bool {

@@ -1,3 +1,5 @@
+import math { tau }
+
 fn at(x: Coordinate, y: Coordinate) -> Point { Point { x, y } }
 
 fn square(left: Coordinate, right: Coordinate) -> List<Edge> {
@@ -17,6 +19,38 @@ test "a notch is outside, even where the ray passes through a corner" {
   expect encloses(notched, at(10, 50)) and encloses(notched, at(90, 80))
   expect not encloses(notched, at(50, 80))
   expect not encloses(notched, at(-10, 50)) and not encloses(notched, at(-10, 100))
+}
+
+// On so small a grid, rays often run through corners and along edges.
+type Cell = Int where -3 <= it <= 3
+
+// The number of times that a polygon goes round a place, by adding up the angle that each edge
+// fills. It's none if the place is on an edge.
+fn turns_round(corners: [Point], place: Point) -> Int? {
+  var angle = 0.0
+  for i, from in corners {
+    to = corners[(i + 1) % corners.size]
+    (ax, ay, bx, by) = (from.x - place.x, from.y - place.y, to.x - place.x, to.y - place.y)
+    (cross, dot) = (ax * by - ay * bx, ax * bx + ay * by)
+    if cross == 0 and dot <= 0 { return none }
+    angle += F64(cross).atan2(F64(dot))
+  }
+
+  (angle / tau).round().to_int()
+}
+
+test "a place is inside if the polygon goes round it an odd number of times" (
+  cells: [(Cell, Cell); 9],
+) {
+  for size in 3..=9 {
+    corners = cells[..size].map(((x, y)) => at(2 * x, 2 * y))
+    for x in -7..=7 {
+      for y in -7..=7 {
+        turns = turns_round(corners, at(x, y)) else continue
+        expect encloses(polygon(corners), at(x, y)) == (turns % 2 != 0)
+      }
+    }
+  }
 }
 
 test "a bow tie and a flattened triangle aren't simple" {

@@ -46,6 +46,23 @@ pub fn Sculpture.new(drawn: Design) -> Sculpture fails Flaw {
   Sculpture { design: drawn, steel: cut }
 }
 
+// No part of a weight, or of the 20 mm round it, is in the open air or in a hole.
+pub proof fn weights_are_in_solid_steel(piece: Sculpture, weight: Weight, place: plane.Point) {
+  spec x = place.x - weight.at.x
+  spec y = place.y - weight.at.y
+  spec reach = weight.radius + 20
+
+  require piece.design.weights.has(weight) and x * x + y * y < reach * reach
+
+  claim encloses(piece.steel.outline, place)
+  claim every hole in piece.steel.holes { not encloses(hole, place) }
+
+  plane.disc_is_on_one_side(piece.steel.outline, weight.at, reach, place)
+  prove every hole in piece.steel.holes { not encloses(hole, place) } by {
+    plane.disc_is_on_one_side(hole, weight.at, reach, place)
+  }
+}
+
 fn check_counts(drawn: Design) {
   if drawn.holes.size > most_holes { fail Flaw.too_many_holes }
   if drawn.weights.size > most_weights { fail Flaw.too_many_weights }

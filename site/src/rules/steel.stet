@@ -6,9 +6,13 @@ import ./plane { Edge, Point, distance_squared, encloses }
 // The least steel, in millimeters, that is left round a hole or a weight.
 pub const wall = 20
 
-pub data Steel { outline: List<Edge>, holes: List<List<Edge>> }
+pub type Steel { pub readonly outline: List<Edge>, pub readonly holes: List<List<Edge>> }
+  claim plane.is_closed(@outline) and every hole in @holes { plane.is_closed(hole) }
 
 pub fn Steel.from(drawn: Design) -> Steel {
+  claim result.outline == curve.flattened(drawn.outline)
+  claim result.holes == drawn.holes.map(hole => curve.flattened(hole))
+
   Steel {
     outline: curve.flattened(drawn.outline),
     holes: drawn.holes.map(hole => curve.flattened(hole)),
@@ -39,6 +43,11 @@ fn is_clear(edges: [Edge], weight: Weight) -> Bool {
 }
 
 pub fn have_wall_between(a: Weight, b: Weight) -> Bool {
+  spec x = a.at.x - b.at.x
+  spec y = a.at.y - b.at.y
+  spec reach = a.radius + b.radius + 20
+  claim result == (x * x + y * y >= reach * reach)
+
   least = a.radius + b.radius + wall
   distance_squared(a.at, b.at) >= least * least
 }
