@@ -2,6 +2,7 @@
 // decide what is solid steel and what isn't.
 import json { Json }
 
+part proofs/crossing
 part proofs/inside
 
 pub type Coordinate = Int where -3000 <= it <= 3000
@@ -91,7 +92,7 @@ fn Edge.straddles(self, line: Edge) -> Bool {
   line.across(@from).sign() * line.across(@to).sign() <= 0
 }
 
-// Whether two edges cross or touch.
+// Whether two edges cross or touch. proofs/crossing.stet shows that it misses none that do.
 pub fn Edge.meets(self, other: Edge) -> Bool {
   max(@from.x, @to.x) >= min(other.from.x, other.to.x)
     and min(@from.x, @to.x) <= max(other.from.x, other.to.x)
@@ -127,10 +128,26 @@ fn Edge.passes_right_of(self, point: Point) -> Bool {
 
 // Whether a polygon goes once round some area without running into itself.
 pub fn is_simple(edges: [Edge]) -> Bool {
+  claim result
+    == (edges.sum(edge => edge.from.x * edge.to.y - edge.from.y * edge.to.x) != 0
+      and every later in 0..edges.size {
+        every earlier in 0..later {
+          if 2 <= later - earlier <= edges.size - 2 { not edges[earlier].meets(edges[later]) }
+        }
+      })
+
   for later in 2..edges.size {
+    invariant every done in 0..later {
+      every earlier in 0..done {
+        if 2 <= done - earlier <= edges.size - 2 { not edges[earlier].meets(edges[done]) }
+      }
+    }
+
     // Neighbors share a corner, and the last edge is a neighbor of the first.
     first = if later == edges.size - 1 { 1 } else { 0 }
     for earlier in first..later - 1 {
+      invariant every done in first..earlier { not edges[done].meets(edges[later]) }
+
       if edges[earlier].meets(edges[later]) { return false }
     }
   }
@@ -140,5 +157,11 @@ pub fn is_simple(edges: [Edge]) -> Bool {
 
 // Whether two polygons' edges stay at least `gap` from each other.
 pub fn are_apart(these: [Edge], those: [Edge], gap: Distance) -> Bool {
+  claim result == every a in these {
+    every b in those {
+      not a.meets(b) and a.clears(b.from, gap) and b.clears(a.from, gap)
+    }
+  }
+
   these.all(a => those.all(b => not a.meets(b) and a.clears(b.from, gap) and b.clears(a.from, gap)))
 }

@@ -53,6 +53,33 @@ test "a place is inside if the polygon goes round it an odd number of times" (
   }
 }
 
+// Solves for where two edges cross, or tries their ends if they're parallel.
+fn share_a_place(a: Edge, b: Edge) -> Bool {
+  (ax, ay, bx, by) = (a.to.x - a.from.x, a.to.y - a.from.y, b.to.x - b.from.x, b.to.y - b.from.y)
+  (x, y, whole) = (b.from.x - a.from.x, b.from.y - a.from.y, ax * by - ay * bx)
+  if whole != 0 {
+    return [x * by - y * bx, x * ay - y * ax].all(share => 0.0 <= F64(share) / F64(whole) <= 1.0)
+  }
+
+  [(a, b.from), (a, b.to), (b, a.from), (b, a.to)].any(
+    ((edge, end)) => turns_round([edge.from, edge.to], end) is none
+  )
+}
+
+test "two edges meet just if they share a place, for every pair on a small grid" {
+  points = List.filled_by(12, i => at(i % 4, i / 4))
+  edges = points.flat_map(from => points.map(to => Edge { from, to }))
+  for a in edges {
+    for b in edges { expect a.meets(b) == share_a_place(a, b) }
+  }
+}
+
+test "an edge that doubles back isn't simple, whichever corner comes first" {
+  corners = [at(0, 0), at(100, 0), at(60, 0), at(0, 50)]
+  first = each(0..4)
+  expect not is_simple(polygon(corners[first..] + corners[..first]))
+}
+
 test "a bow tie and a flattened triangle aren't simple" {
   expect is_simple(square(0, 10))
   expect not is_simple(polygon([at(0, 0), at(20, 30), at(20, 0), at(0, 10)]))

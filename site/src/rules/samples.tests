@@ -1,13 +1,23 @@
 // Shapes whose answers can be worked out by hand, for the other tests to share.
+import math { tau }
 import ./curve { Knot }
 import ./design { Design, Metal, Radius, Weight }
 import ./plane { Coordinate, Point }
+import ./vector { Vector }
 
 pub fn corner(x: Coordinate, y: Coordinate) -> Knot { Knot { at: Point { x, y }, is_corner: true } }
 pub fn smooth(x: Coordinate, y: Coordinate) -> Knot { Knot { at: Point { x, y } } }
 
 pub fn box(left: Coordinate, bottom: Coordinate, right: Coordinate, top: Coordinate) -> List<Knot> {
   [corner(left, bottom), corner(right, bottom), corner(right, top), corner(left, top)]
+}
+
+// A regular polygon round the origin, with a corner on the right.
+pub fn regular(sides: Size, radius: Int) -> List<Knot> {
+  List.filled_by(sides, i => Knot {
+    at: (Vector.unit(tau * F64(i) / F64(sides)) * F64(radius)).rounded(),
+    is_corner: true,
+  })
 }
 
 pub fn weight_at(x: Coordinate, y: Coordinate, radius: Radius, metal: Metal = :lead) -> Weight {

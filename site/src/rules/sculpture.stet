@@ -28,15 +28,61 @@ pub table Flaw     | message: Str {
 
 pub type Sculpture { pub readonly design: Design, pub readonly steel: Steel }
   claim if Steel.from(@design) returns cut { @steel == cut }
-  claim every weight in @design.weights { @steel.buries(weight) }
-  claim every later in 0..@design.weights.size {
-    every earlier in 0..later {
-      have_wall_between(@design.weights[earlier], @design.weights[later])
-    }
+  claim is_within_limits(@design) and can_be_cut(@steel) and are_hidden(@design.weights, @steel)
+
+// These say which designs are sound. Their limits are written out, so that they judge the constants
+// above as well.
+spec fn is_within_limits(drawn: Design) -> Bool {
+  drawn.holes.size <= 6
+    and drawn.weights.size <= 8
+    and can_be_pulled(drawn.outline)
+    and every hole in drawn.holes { can_be_pulled(hole) }
+}
+
+spec fn can_be_pulled(knots: [curve.Knot]) -> Bool {
+  3 <= knots.size <= 32 and every i, knot in knots {
+    plane.distance_squared(knot.at, knots[(i + 1) % knots.size].at) >= 40 * 40
   }
+}
+
+spec fn can_be_cut(cut: Steel) -> Bool {
+  (every edge in cut.outline {
+    -1500 <= edge.from.x <= 1500 and -1300 <= edge.from.y <= 1300
+  })
+    and plane.is_simple(cut.outline)
+    and every i in 0..cut.holes.size { is_walled_in(cut, i) }
+}
+
+// A hole doesn't run into itself, and keeps clear of the outline and of the holes before it.
+spec fn is_walled_in(cut: Steel, index: Int) -> Bool {
+  require 0 <= index < cut.holes.size
+
+  hole = cut.holes[index]
+  plane.is_simple(hole)
+    and starts_in(hole, cut.outline)
+    and plane.are_apart(cut.outline, hole, 20)
+    and every other in cut.holes[..index] {
+      not starts_in(hole, other) and not starts_in(other, hole) and plane.are_apart(hole, other, 20)
+    }
+}
+
+spec fn starts_in(inner: [Edge], outer: [Edge]) -> Bool {
+  inner.size > 0 and encloses(outer, inner[0].from)
+}
+
+spec fn are_hidden(weights: [Weight], cut: Steel) -> Bool {
+  (every weight in weights { cut.buries(weight) }) and every later in 0..weights.size {
+    every earlier in 0..later { have_wall_between(weights[earlier], weights[later]) }
+  }
+}
 
 pub fn Sculpture.new(drawn: Design) -> Sculpture fails Flaw {
   claim if succeeds { result.design == drawn }
+
+  // No sound design is refused.
+  claim if Steel.from(drawn) returns cut {
+    succeeds == (is_within_limits(drawn) and can_be_cut(cut) and are_hidden(drawn.weights, cut))
+  }
 
   check_counts(drawn)
   cut = Steel.from(drawn)
@@ -64,6 +110,8 @@ pub proof fn weights_are_in_solid_steel(piece: Sculpture, weight: Weight, place:
 }
 
 fn check_counts(drawn: Design) {
+  claim succeeds == is_within_limits(drawn)
+
   if drawn.holes.size > most_holes { fail Flaw.too_many_holes }
   if drawn.weights.size > most_weights { fail Flaw.too_many_weights }
   check_knots(drawn.outline)
@@ -71,6 +119,8 @@ fn check_counts(drawn: Design) {
 }
 
 fn check_knots(knots: [curve.Knot]) {
+  claim succeeds == can_be_pulled(knots)
+
   if knots.size < 3 { fail Flaw.too_few_knots }
   if knots.size > most_knots { fail Flaw.too_many_knots }
   for i, knot in knots {
@@ -80,6 +130,8 @@ fn check_knots(knots: [curve.Knot]) {
 }
 
 fn check_edges(cut: Steel) {
+  claim succeeds == can_be_cut(cut)
+
   if not cut.outline.all(is_on_plate) { fail Flaw.off_plate }
   if not plane.is_simple(cut.outline) { fail Flaw.tangled }
   for i, hole in cut.holes {

@@ -1,4 +1,4 @@
-import ./samples { box, corner, slab, weight_at }
+import ./samples { box, corner, regular, slab, weight_at }
 
 fn flaw_in(drawn: Design) -> Flaw? {
   _ = Sculpture(drawn) catch flaw { return flaw }
@@ -38,4 +38,27 @@ test "an outline that couldn't be cut is refused" {
   expect flaw_in(Design { outline: box(0, 0, 500, 1301) }) == Flaw.off_plate
   bow_tie = Design { outline: [corner(0, 0), corner(500, 600), corner(500, 0), corner(0, 400)] }
   expect flaw_in(bow_tie) == Flaw.tangled
+}
+
+test "a hole's edge is held to the same rules as the outline" {
+  faulty: List<(List<curve.Knot>, Flaw)> = [
+    ([corner(0, 0), corner(300, 600), corner(300, 0), corner(0, 400)], Flaw.tangled),
+    (box(0, 0, 39, 500), Flaw.crowded_knots),
+    ([corner(0, 0), corner(100, 0)], Flaw.too_few_knots),
+  ]
+
+  for (hole, flaw) in faulty {
+    expect flaw_in(Design { ..slab(), holes: [hole] }) == flaw
+    expect flaw_in(Design { ..slab(), holes: [box(-300, -600, 0, -300), hole] }) == flaw
+  }
+}
+
+test "a piece may have 32 points to a curve, 6 holes and 8 weights, and no more" {
+  holes = List.filled_by(7, i => box(-400, 100 * i, -300, 100 * i + 50))
+  weights = List.filled_by(9, i => weight_at(200, 100 * i, 30))
+  full = Design { outline: regular(32, 1200), holes: holes[..6], weights: weights[..8] }
+  expect flaw_in(full) is none
+  expect flaw_in(Design { ..full, outline: regular(33, 1200) }) == Flaw.too_many_knots
+  expect flaw_in(Design { ..full, holes }) == Flaw.too_many_holes
+  expect flaw_in(Design { ..full, weights }) == Flaw.too_many_weights
 }
