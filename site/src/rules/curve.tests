@@ -1,3 +1,6 @@
+import random
+import ./plain
+
 fn knot(x: plane.Coordinate, y: plane.Coordinate, is_corner: Bool = false) -> Knot {
   Knot { at: Point { x, y }, is_corner }
 }
@@ -31,13 +34,45 @@ test "no place on a curve is beyond its farthest" (places: [(Tenth, Tenth, Bool)
   }
 }
 
-test "the polygon follows the curve" (places: [(Tenth, Tenth, Bool); 4]) {
-  knots = places.map(((x, y, is_corner)) => knot(x * 70, y * 70, is_corner: is_corner))
+// The farthest that the curve gets from its polygon, or the polygon from the curve.
+fn straying(knots: [Knot]) -> F64 {
   edges = flattened(knots)
+  (corners, traced) = (edges.map(edge => Vector.from(edge.from)), plain.traced(knots))
+  on_edges = edges.flat_map(edge => plain.along([Vector.from(edge.from), Vector.from(edge.to)], 2))
+  gaps = traced.map(place => plain.distance_to(corners, place))
+    + on_edges.map(place => plain.distance_to(traced, place))
+  gaps.max() else panic("a curve has places")
+}
+
+test "the polygon is within 2 mm of the curve" (places: [(Tenth, Tenth, Bool); 4]) {
+  knots = places.map(((x, y, is_corner)) => knot(x * 70, y * 70, is_corner: is_corner))
+  expect straying(knots) <= 2.0
+}
+
+test "so it is for curves of every size, up to the whole plate" {
+  set_time_limit(120s)
+  var rng = random.new(1)
+  for size in 1..=100 {
+    var knots = List<Knot>()
+    for _ in 0..3 + size % 3 {
+      (x, y) = (rng.between(-15 * size, 15 * size), rng.between(-13 * size, 13 * size))
+      knots.push(knot(x, y, is_corner: rng.chance(0.3)))
+    }
+
+    expect straying(knots) <= 2.0
+  }
+}
+
+test "an edge sags little enough to leave room for the worst rounding" (
+  places: [(Tenth, Tenth, Bool); 4],
+) {
+  knots = places.map(((x, y, is_corner)) => knot(x * 150, y * 130, is_corner: is_corner))
   for span in spans(knots) {
-    // Rounding the place that's tried adds up to 0.71 mm to the polygon's own 1.71.
-    for i in 0..7 {
-      expect edges.any(edge => not edge.clears(span.at(F64(i) / 7.0).rounded(), 3))
+    pieces = span.pieces_needed()
+    traced = plain.along([span.from, span.leave, span.arrive, span.to], 4 * pieces) + [span.to]
+    for i in 0..4 * pieces {
+      chord = [traced[i / 4 * 4], traced[i / 4 * 4 + 4]]
+      expect plain.distance_to(chord, traced[i]) + 0.5.sqrt() <= 2.0
     }
   }
 }
