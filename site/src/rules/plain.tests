@@ -2,6 +2,7 @@
 // and shares no other code with the rules but Vector's arithmetic.
 import math { pi }
 import ./curve { Knot }
+import ./design { Design }
 import ./vector { Vector }
 
 // Closely spaced places along a Bézier curve, by De Casteljau's method. The end is left out.
@@ -43,4 +44,60 @@ pub fn winds_round(ring: [Vector], place: Vector) -> Bool {
   }
 
   angle.abs() > pi
+}
+
+// Some material, as its kilograms for each millimeter of thickness, and its center of mass. Its
+// mass is negative if it has been cut away.
+pub data Patch { mass: F64, center: Vector }
+
+// Densities are in kilograms per cubic meter.
+pub fn disc(center: Vector, radius: F64, density: F64) -> Patch {
+  Patch { mass: pi * radius * radius * density / 1e9, center }
+}
+
+// The first ring is the outline, and the others are holes. This is the shoelace formula.
+pub fn plate(rings: [List<Vector>], density: F64) -> List<Patch> {
+  List.filled_by(rings.size, index => {
+    ring = rings[index]
+    var area = 0.0, moment = Vector {}
+    for i, from in ring {
+      to = ring[(i + 1) % ring.size]
+      area += from.cross(to) / 2.0
+      moment += (from + to) * from.cross(to) / 6.0
+    }
+
+    sign = if index == 0 { 1.0 } else { -1.0 }
+    Patch { mass: sign * area.abs() * density / 1e9, center: moment / area }
+  })
+}
+
+pub fn together(patches: [Patch]) -> Patch {
+  var mass = 0.0, moment = Vector {}
+  for patch in patches {
+    mass += patch.mass
+    moment += patch.center * patch.mass
+  }
+
+  Patch { mass, center: moment / mass }
+}
+
+pub fn weighed(drawn: Design) -> Patch {
+  var patches = plate(([drawn.outline] + drawn.holes).map(knots => traced(knots)), 7850.0)
+  for weight in drawn.weights {
+    filling = match weight.metal {
+      :lead => 11340.0
+      :tungsten => 18000.0
+    }
+
+    patches.push(disc(Vector.from(weight.at), F64(weight.radius), 0.9 * (filling - 7850.0)))
+  }
+
+  together(patches)
+}
+
+// How high the center is when the ring has rolled this many degrees to the right.
+pub fn height(ring: [Vector], center: Vector, degrees: F64) -> F64 {
+  (sin, cos) = (degrees.to_radians().sin(), degrees.to_radians().cos())
+  depths = ring.map(place => (place.x - center.x) * sin - (place.y - center.y) * cos)
+  depths.max() else panic("a ring has places")
 }

@@ -1,8 +1,10 @@
 import math { pi }
 import ./design { Design }
 import ./editing
+import ./plain
 import ./presets { Preset }
 import ./samples { corner, half_disc, slab, weight_at }
+import ./sketches { sketch }
 
 test "a slab rests on each of its four sides, and tips over its corners" {
   rolled = roll(Sculpture(slab()))
@@ -62,5 +64,20 @@ test "however a shape is pulled, its heights are right and its poses share out t
   expect rolled.poses.sum(pose => pose.left_reach + pose.right_reach) == steps
   for pose in rolled.poses {
     expect rolled.heights[pose.step].is_near(plain_height(rolled, pose.step), 0.05)
+  }
+}
+
+test "any piece has the mass, and the heights all the way round, of a plain model" (seed: u16) {
+  set_time_limit(120s)
+  piece = sketch(seed)
+  (rolled, weighed) = (roll(piece), plain.weighed(piece.design))
+  expect (rolled.kilograms / (weighed.mass * F64(piece.design.thickness))).is_near(1.0, 0.0001)
+  expect (rolled.center - weighed.center).length() < 0.02
+
+  // With fewer places, the model itself cuts more than the tolerance off a very long span.
+  outline = plain.traced(piece.design.outline, count: 600)
+  for step in Int(seed) % 31..3600 by 31 {
+    lean = F64(step) / 10.0 - 180.0
+    expect rolled.heights[step].is_near(plain.height(outline, weighed.center, lean), 0.05)
   }
 }
