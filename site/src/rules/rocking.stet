@@ -62,10 +62,15 @@ pub fn pose_under(roll: Roll, step: F64) -> Pose? {
   })
 }
 
-// A touch has the energy to sway a resting piece by 12°, or half way to its tipping point.
+// A touch has the energy to sway a resting piece by 12°, or half way to its tipping point. It
+// swings back as well, so the tipping point on the other side counts too.
 pub fn Motion.nudged(self, roll: Roll, side: Side) -> Motion {
   lift = match pose_under(roll, @step) {
-    some(pose) => lift_at(roll, pose, side, min(120, pose.reach(side) / 2))
+    some(pose) => {
+      back: Side = if side == :left { :right } else { :left }
+      there = lift_at(roll, pose, side, min(120, pose.reach(side) / 2))
+      min(there, lift_at(roll, pose, back, pose.reach(back) / 2))
+    }
     none => 1.0
   }
 

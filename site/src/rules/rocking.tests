@@ -1,5 +1,7 @@
-import ./samples { half_disc, slab }
+import ./design { Design }
+import ./samples { corner, half_disc, slab }
 import ./sculpture { Sculpture }
+import ./sketches { sketch }
 
 fn resting_step(roll: Roll, start: Motion) -> F64? {
   var motion = start
@@ -40,4 +42,26 @@ test "one nudge never tips a resting piece" {
       expect resting_step(roll, nudged) == F64(pose.step)
     }
   }
+}
+
+test "a nudge has too little energy to reach the tipping point on either side" (seed: u16) {
+  set_time_limit(120s)
+  roll = rolling.roll(sketch(seed))
+  for pose in roll.poses {
+    crests = [pose.step - pose.left_reach, pose.step + pose.right_reach]
+    for side in Side.all {
+      speed = Motion { step: F64(pose.step) }.nudged(roll, side).speed
+      highest = roll.heights[pose.step] + speed * speed / (2.0 * 9810.0)
+      expect crests.all(crest => highest < roll.heights[crest.floor_mod(3600)])
+    }
+  }
+}
+
+test "a block that all but overhangs its foot is still standing after a nudge away from that side" {
+  block = Design {
+    outline: [corner(-400, -1000), corner(0, -1000), corner(360, 1000), corner(-40, 1000)],
+  }
+
+  roll = rolling.roll(Sculpture(block))
+  expect resting_step(roll, Motion { step: 1800.0 }.nudged(roll, :left)) == 1800.0
 }
