@@ -1,6 +1,5 @@
 // Suggests ballast for a wanted lean. A search proposes pockets, and a plan is given out only once
 // the piece has been rebuilt with them and rolled.
-import math { pi }
 import ./curve { Span }
 import ./design { Design, Metal, Weight, least_radius, most_radius }
 import ./mass { Moments }
@@ -27,10 +26,22 @@ pub fn suggest(piece: Sculpture, step: Int, metal: Metal) -> Plan? {
     every weight in plan.added { plan.piece.steel.buries(weight) }
   }
 
+  // The page describes the plan as so many pockets of the chosen metal.
+  claim if result is some(plan) {
+    plan.added.size <= 4 and every weight in plan.added { weight.metal == metal }
+  }
+
   claim if result is some(plan) { rests_at(plan.piece, step) }
+
+  // The wanted lean is in the list of resting poses that the page will show.
+  claim if result is some(plan) {
+    any pose in rolling.roll(plan.piece).poses { pose.step == step.floor_mod(3600) }
+  }
 
   var plan = Plan { piece, added: [] }
   while not rests_at(plan.piece, step) {
+    invariant plan.added.size <= 4 and every weight in plan.added { weight.metal == metal }
+
     if plan.added.size == most_pockets { return none }
     weight = try next_weight(plan.piece, step, metal)
     drawn = Design { ..plan.piece.design, weights: plan.piece.design.weights + [weight] }
@@ -42,6 +53,8 @@ pub fn suggest(piece: Sculpture, step: Int, metal: Metal) -> Plan? {
 }
 
 fn rests_at(piece: Sculpture, step: Int) -> Bool {
+  claim result == any pose in rolling.roll(piece).poses { pose.step == step.floor_mod(3600) }
+
   poses.is_stable(rolling.roll(piece).heights, step)
 }
 
@@ -76,6 +89,8 @@ fn Balance.share(self, weight: Weight) -> F64 {
 
 // The lightest pocket that finishes the job, or else the one that does the most toward it.
 fn next_weight(piece: Sculpture, step: Int, metal: Metal) -> Weight? {
+  claim if result is some(weight) { weight.metal == metal }
+
   balance = Balance(piece.design, step)
   largest = room.spots(piece).map(spot => largest_at(spot, metal))
   finishing = largest

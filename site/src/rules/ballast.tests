@@ -1,6 +1,8 @@
-import ./curve { Knot }
+import random
+import ./plain
 import ./presets { Preset }
-import ./samples { corner, half_disc, slab }
+import ./samples { box, corner, half_disc, slab }
+import ./sketches { sketch }
 
 test "ballast for a half disc puts its center of mass under the center of its curve" {
   (lean, metal) = each(
@@ -29,6 +31,31 @@ test "nothing is added for a lean that it has, and nothing offered for one that 
   expect suggest(Sculpture(half_disc()), rolling.step_at(-9), :lead) is none
 }
 
+test "a lean that's too much for one pocket gets several" {
+  plan = suggest(Sculpture(half_disc()), rolling.step_at(7), :lead) else panic("no plan")
+  center = plain.weighed(plan.piece.design).center
+  expect plan.added.size > 1 and center.x.atan2(-center.y).to_degrees().is_near(7.0, 0.05)
+}
+
+// The search is greedy and may miss on other pieces, but a change shouldn't make it miss on these.
+test "ballast is found for a lean that one pocket is known to give" {
+  set_time_limit(120s)
+  var rng = random.new(1), tried = 0
+  for seed in 0..100 {
+    piece = sketch(seed)
+    spot = rng.choice(room.spots(piece).filter(it => it.radius >= 60)) else continue
+    metal = Metal.all[seed % 2]
+    planted = Weight { at: spot.at, radius: min(spot.radius * 2 / 3, 300), metal }
+    ballasted = Sculpture(Design { ..piece.design, weights: piece.design.weights + [planted] })
+    home = rolling.roll(ballasted).home() else continue
+    if rests_at(piece, home.step) { continue }
+    tried += 1
+    expect suggest(piece, home.step, metal) is not none
+  }
+
+  expect tried >= 50
+}
+
 test "a slanted block that overhangs its foot is brought back over it" {
   block = Design {
     outline: [corner(-900, -500), corner(0, -500), corner(950, 500), corner(50, 500)],
@@ -37,28 +64,78 @@ test "a slanted block that overhangs its foot is brought back over it" {
   expect suggest(Sculpture(block), rolling.upright, :tungsten) is some(plan) and plan.added.size > 0
 }
 
-// This shares no code with plane.stet. It adds up the angle that the true curve turns round a
-// place.
-fn winds_round(knots: [Knot], place: Vector) -> Bool {
-  var angle = 0.0
-  for span in curve.spans(knots) {
-    for i in 0..30 {
-      angle += (span.at(F64(i) / 30.0) - place).angle_to(span.at(F64(i + 1) / 30.0) - place)
+test "the lightest pocket is passed over if it would leave the piece top-heavy" {
+  // The hole takes 64 million mm³ of moment from the right. The center of mass is only 10 million
+  // below the center of the curve, and a pocket in the wing, some 550 mm up, would add over 30.
+  winged = Design {
+    outline: half_disc().outline + [corner(1400, 720), corner(-1400, 720)],
+    holes: [box(200, -200, 600, 200)],
+  }
+
+  plan = suggest(Sculpture(winged), rolling.upright, :tungsten) else panic("no plan")
+  expect plan.added is [weight] and weight.at.y < 150
+  center = plain.weighed(plan.piece.design).center
+  expect center.x.is_near(0.0, 0.05) and center.y < 0.0
+}
+
+// The least steel round a weight, going by the true curves. It's negative unless the weight is
+// wholly in the steel.
+fn cover(drawn: Design, index: Int) -> F64 {
+  (outline, holes) = (plain.traced(drawn.outline), drawn.holes.map(hole => plain.traced(hole)))
+  at = Vector.from(drawn.weights[index].at)
+  if not plain.winds_round(outline, at) or holes.any(hole => plain.winds_round(hole, at)) {
+    return -1.0
+  }
+
+  var nearest = plain.distance_to(outline, at)
+  for hole in holes { nearest = min(nearest, plain.distance_to(hole, at)) }
+  for i, other in drawn.weights {
+    if i != index {
+      nearest = min(nearest, (Vector.from(other.at) - at).length() - F64(other.radius))
     }
   }
 
-  angle.abs() > pi
+  nearest - F64(drawn.weights[index].radius)
 }
 
-test "there's steel all round each suggested pocket, going by the true curves" {
+// The wall is 20 mm from a polygon that may be 2 mm from the curve.
+fn is_well_covered(drawn: Design) -> Bool {
+  List.filled_by(drawn.weights.size, index => cover(drawn, index)).all(steel => steel >= 18.0)
+}
+
+test "there's steel all round each pocket in a starting shape, going by the true curves" {
   set_time_limit(120s)
   piece = each(Preset.tern, Preset.seed, Preset.sloop, Preset.moon).piece()
   plan = suggest(piece, rolling.step_at(each(-3, 8)), :tungsten) else panic("no plan")
-  for weight in plan.added {
-    for i in 0..24 {
-      place = Vector.from(weight.at) + Vector.unit(F64(i) * pi / 12.0) * F64(weight.radius + 17)
-      expect winds_round(piece.design.outline, place)
-      expect not piece.design.holes.any(hole => winds_round(hole, place))
+  expect is_well_covered(plan.piece.design)
+}
+
+type Lean = Int where -20 <= it <= 20
+
+test "so there is in any piece, at any lean, in either metal" (
+  seed: u16,
+  lean: Lean,
+  metal: Metal,
+) {
+  set_time_limit(120s)
+  plan = suggest(sketch(seed), rolling.step_at(lean), metal) else return
+  expect is_well_covered(plan.piece.design)
+}
+
+test "a weight is refused just where the true curves leave it too little steel" (seed: u16) {
+  set_time_limit(120s)
+  piece = sketch(seed)
+  var rng = random.new(seed)
+  for _ in 0..20 {
+    weight =
+      samples.weight_at(rng.between(-1200, 1200), rng.between(-1200, 1200), rng.between(20, 150))
+    drawn = Design { ..piece.design, weights: piece.design.weights + [weight] }
+    steel = cover(drawn, piece.design.weights.size)
+    _ = Sculpture(drawn) catch _ {
+      expect steel < 22.0
+      continue
     }
+
+    expect steel >= 18.0
   }
 }
