@@ -1,9 +1,10 @@
 import ./design { Design }
 import ./presets { Preset }
-import ./samples { box, corner, half_disc, slab }
+import ./samples { box, corner, half_disc, mirrored, slab }
 import ./sculpture { Sculpture }
 
-fn headline(drawn: Design) -> Text { verdict(rolling.roll(Sculpture(drawn))).headline }
+fn verdict_on(drawn: Design) -> Verdict { verdict(rolling.roll(Sculpture(drawn))) }
+fn headline(drawn: Design) -> Text { verdict_on(drawn).headline }
 
 test "each kind of shape gets its own verdict" {
   expect headline(half_disc()) == "It sways and comes back, upright."
@@ -13,6 +14,35 @@ test "each kind of shape gets its own verdict" {
     == "One person could tip it over."
   on_its_point = Design { outline: [corner(0, 0), corner(500, 900), corner(-500, 900)] }
   expect headline(on_its_point) == "It won’t stand up."
+}
+
+test "a post is a danger until it takes more than one adult's 400 N" {
+  // These weigh 4,621 N and 4,852 N, on levers of 100 mm and 105 mm against the hand's 1.2 m.
+  expect verdict_on(Design { outline: box(-100, -1000, 100, 1000) }).tone == :poor
+  expect verdict_on(Design { outline: box(-105, -1000, 105, 1000) }).tone == :fair
+  expect verdict_on(half_disc()).tone == :good
+}
+
+test "the warning names the side that's easier" {
+  wedge = Design { outline: [corner(0, 0), corner(900, 0), corner(0, 600)], thickness: 100 }
+  expect verdict_on(wedge).detail
+    == "It tips if it’s rolled 56.3° to the left, which takes 1,039 N: about 3 adults."
+  expect verdict_on(mirrored(wedge)).detail
+    == "It tips if it’s rolled 56.3° to the right, which takes 1,039 N: about 3 adults."
+}
+
+test "a piece that leans by 40° either way is standing, and one that leans by 50° isn't" {
+  leaning = Design { outline: [corner(0, 0), corner(766, 643), corner(-342, 940)] }
+  fallen = Design { outline: [corner(0, 0), corner(643, 766), corner(-342, 940)] }
+  expect headline(leaning) == "It stands leaning 40.0° right, but won’t sway."
+  expect headline(mirrored(leaning)) == "It stands leaning 40.0° left, but won’t sway."
+  expect [fallen, mirrored(fallen)].all(drawn => headline(drawn) == "It won’t stand up.")
+}
+
+test "the shortest flat that can be drawn stops a rocker from swaying" {
+  rim = half_disc().outline
+  flatted = Design { outline: rim[..3] + [corner(-20, -1000), corner(20, -1000)] + rim[3..] }
+  expect headline(flatted) == "It stands upright, but won’t sway."
 }
 
 expect [100.0, 101.0, 400.0, 401.0].map(pushers) == ["a child", "1 adult", "1 adult", "2 adults"]

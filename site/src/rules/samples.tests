@@ -37,3 +37,14 @@ pub fn half_disc() -> Design {
   ]
   Design { outline, thickness: 100 }
 }
+
+// The design as it looks from behind.
+pub fn mirrored(take drawn: Design) -> Design {
+  for edit knot in drawn.outline { knot.at.x = -knot.at.x }
+  for edit hole in drawn.holes {
+    for edit knot in hole { knot.at.x = -knot.at.x }
+  }
+
+  for edit weight in drawn.weights { weight.at.x = -weight.at.x }
+  drawn
+}

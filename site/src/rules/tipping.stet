@@ -22,6 +22,9 @@ pub fn tip(roll: Roll, pose: Pose, side: Side) -> Tip {
 
 // The way over that takes the lighter push.
 pub fn easiest(roll: Roll, pose: Pose) -> Tip {
+  claim identical(result, tip(roll, pose, result.side))
+  claim every side: Side { not (tip(roll, pose, side).newtons < result.newtons) }
+
   (left, right) = (tip(roll, pose, :left), tip(roll, pose, :right))
   if left.newtons < right.newtons { left } else { right }
 }

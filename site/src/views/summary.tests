@@ -1,5 +1,6 @@
 import test_tabs
 import ../browsing { open_with, text_of }
+import ../rules/design { Design }
 import ../rules/samples { half_disc }
 
 test "a half disc's figures are the textbook's" with test_tabs {
@@ -10,4 +11,9 @@ test "a half disc's figures are the textbook's" with test_tabs {
   expect text_of(tab, "#verdict strong") == "It sways and comes back, upright."
   expect text_of(tab, "#verdict span").starts_with("It tips if it’s rolled 113.0° to the ")
   expect text_of(tab, "#verdict span").ends_with("which takes 4,278 N: about 11 adults.")
+}
+
+test "a thicker plate weighs more, sways as before, and is harder to fell" with test_tabs {
+  tab = open_with(Design { ..half_disc(), thickness: 300 })
+  expect text_of(tab, ".summary dd") == "2.00 × 1.00 m | 3,699 kg | 2.5 s | 14.6°"
 }
