@@ -1,5 +1,5 @@
 import ./design { Design }
-import ./samples { corner, half_disc, slab }
+import ./samples { corner, half_disc, mirrored, slab }
 import ./sculpture { Sculpture }
 import ./sketches { sketch }
 
@@ -31,6 +31,43 @@ test "a slab returns from just short of its tipping point, and falls from just p
   expect resting_step(roll, Motion { step: -272.0 }) == -900.0
   expect [2060.0, 2072.0, -272.0].map(step => pose_under(roll, step)?.step else -1)
     == [1800, 2700, 2700]
+}
+
+test "a slab falls back about its corner as a pendulum would" {
+  // Lying down, its center is 1,118 mm from the corner and 63.4° short of being over it.
+  (reach, short) = (1_250_000.0.sqrt(), 2.0.atan())
+  inertia = 5_000_000.0 / 12.0 + reach * reach
+  var angle = 30.0.to_radians(), rate = 0.0
+  for _ in 0..40_000 {
+    rate -= (9810.0 * reach * (short - angle).sin() / inertia + 0.4 * rate) * 0.00001
+    angle += rate * 0.00001
+  }
+
+  fallen = Motion { step: 1200.0 }.after(rolling.roll(Sculpture(slab())), 0.4)
+  expect ((fallen.step - 900.0) / 10.0).is_near(angle.to_degrees(), 0.1)
+}
+
+test "a nudge has the energy to sway a half disc by 12°" {
+  // Its center rises by 424.4 mm × (1 - cos 12°), which is 9.27 mm.
+  nudged = Motion { step: 1800.0 }.nudged(rolling.roll(Sculpture(half_disc())), :right)
+  expect (nudged.speed * nudged.speed / (2.0 * 9810.0)).is_near(9.27, 0.01)
+}
+
+test "seen from behind, a piece has the same poses and sways in the same time" (seed: u16) {
+  set_time_limit(120s)
+  piece = sketch(seed)
+  (front, back) = (rolling.roll(piece), rolling.roll(Sculpture(mirrored(piece.design))))
+  expect back.poses.size == front.poses.size
+  for pose in front.poses {
+    twin = Pose {
+      step: (3600 - pose.step) % 3600,
+      left_reach: pose.right_reach,
+      right_reach: pose.left_reach,
+    }
+
+    expect back.poses.has(twin)
+    expect (period(back, twin) else 0.0).is_near(period(front, pose) else 0.0, 0.01)
+  }
 }
 
 test "one nudge never tips a resting piece" {

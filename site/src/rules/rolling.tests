@@ -23,6 +23,7 @@ test "a half disc rests once on its curve and once on its flat" {
   depth = 4000.0 / (3.0 * pi)
   expect rolled.heights[step_at(60)].is_near(1000.0 - depth / 2.0, 0.01)
   expect rolled.travel(2100.0).is_near(1000.0 * pi / 6.0 - depth / 2.0, 0.1)
+  expect (rolled.travel(1800.5) - rolled.travel(1800.0)).is_near(0.502, 0.001)
   expect rolled.travel(-1800.0).is_near(-1000.0 * (pi + 2.0), 0.1)
 }
 
