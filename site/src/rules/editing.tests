@@ -13,6 +13,25 @@ test "a move shifts just the part that's held" {
     == [corner(0, 400), corner(210, 380)]
 }
 
+test "an edit to the second hole or weight leaves the first alone" {
+  (hole, weight) = (pierced().holes[0], pierced().weights[0])
+  twice = Design {
+    ..slab(),
+    holes: [hole, box(-300, 0, -100, 200)],
+    weights: [weight, weight_at(200, 0, 50)],
+  }
+
+  shift = Vector { x: 10.0 }
+  expect moved(twice, :hole(1), shift).holes == [hole, box(-290, 0, -90, 200)]
+  expect moved(twice, :weight(1), shift).weights == [weight, weight_at(210, 0, 50)]
+  expect moved(twice, :knot(:hole(1), 1), shift).holes.map(knots => knots[1])
+    == [hole[1], corner(-90, 0)]
+  expect resized(twice, :hole(1), 0.5).holes == [hole, box(-250, 50, -150, 150)]
+  expect resized(twice, :weight(1), 2.0).weights == [weight, weight_at(200, 0, 100)]
+  expect with_metal(twice, 1, :tungsten).weights == [weight, weight_at(200, 0, 50, :tungsten)]
+  expect without(without(twice, :hole(1)), :weight(1)) == pierced()
+}
+
 test "a hole grows about its middle, and a weight stops at its limits" {
   expect resized(pierced(), :hole(0), 1.5).holes == [box(-50, 350, 250, 650)]
   expect resized(pierced(), :weight(0), 0.1).weights[0].radius == 20

@@ -65,6 +65,18 @@ test "another tab's save ends a drag, and isn't overwritten by it" {
   expect saved_design(tab) == half_disc() and tab.is_disabled("Undo")
 }
 
+test "keys undo and redo a change, but can't undo another tab's save" {
+  tab = open_with(slab())
+  tab.press_in("Point 3", "right")
+  tab.press("ctrl+z")
+  expect saved_design(tab) == slab()
+  tab.press("ctrl+shift+z")
+  expect saved_design(tab).outline[2] == corner(510, 1000)
+  tab.store(:local, "design", json.encode(half_disc()))
+  tab.press("ctrl+z")
+  expect saved_design(tab) == half_disc() and tab.is_disabled("Undo")
+}
+
 test "the ground is drawn where a leaning piece touches it" {
   // This piece leans 7.0° to the right, so it touches at 1 m times (sin 7°, -cos 7°).
   tab = open_with(Design { ..half_disc(), weights: [weight_at(600, -300, 200, :tungsten)] })
