@@ -29,6 +29,37 @@ test "a wedge's crests aren't evenly spaced about its dips" {
   expect leans_of(tab, ".crest") == [-56.0, 72.0, -143.0]
 }
 
+// The wedge's plot runs from 166.4 mm, 86% of the way down, to 632.5 mm at 14%.
+fn wedge_height(share_down: F64) -> F64 { 166.4 + (0.86 - share_down) / 0.72 * 466.1 }
+
+// `anchor` is how far down a mark the place that it stands for is.
+fn wedge_heights_of(tab: BrowserTab, marks: Str, anchor: F64) -> List<F64> {
+  plot = tab.bounding_box(css("#plot"))
+  tab.bounding_boxes(css("#plot {marks}"))
+    .map(spot => wedge_height((spot.y + spot.height * anchor - plot.y) / plot.height))
+}
+
+test "a wedge's line and marks are at the heights of its center" {
+  tab = open_with(Design { outline: [corner(0, 0), corner(900, 0), corner(0, 600)] })
+
+  // These are the distances from its center to its three sides, and then to its corners.
+  drawn = wedge_heights_of(tab, ".pose-number", -0.12) + wedge_heights_of(tab, ".crest", 0.5)
+  expect drawn.size == 6
+  for i, height in [300.0, 200.0, 166.4, 360.6, 632.5, 500.0] {
+    expect drawn[i].is_near(height, 0.5)
+  }
+
+  // It's 300 mm up at 90° left, and 600 mm up at 90° right.
+  points = (tab.attribute(css("#plot polyline"), "points") else "").words().list()
+  for (prefix, height) in [("25,", 300.0), ("75,", 600.0)] {
+    [percent] = points.filter_map(point => point.strip_prefix(prefix)?.to_float()) else {
+      panic("the line has one point at each place")
+    }
+
+    expect wedge_height(percent / 100.0).is_near(height, 0.5)
+  }
+}
+
 test "the chart holds the piece past its tipping point, and it falls when it's let go" {
   tab = open_with(slab())
   tab.point_at(css("#plot"), tab.bounding_box(css("#plot")).width * 0.625, 50.0)

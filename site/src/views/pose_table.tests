@@ -1,7 +1,7 @@
 import test_tabs { css, wait }
 import ../browsing { lean, open_with, text_of }
 import ../rules/design { Design }
-import ../rules/samples { corner, slab }
+import ../rules/samples { corner, regular, slab }
 
 with test_tabs
 
@@ -28,4 +28,21 @@ test "a wedge shows a different tipping point on each side" {
   expect tab.texts(css(".tip-left small"))[1] == "1,039 N · 334 J · lifts 161 mm"
   expect tab.texts(css(".tip-right b"))[1] == "71.6°, by 6 adults"
   expect tab.texts(css(".tip-right small"))[1] == "2,079 N · 899 J · lifts 432 mm"
+}
+
+test "a shape with 32 sides has all its poses on one page, numbered, in an order that's fixed" {
+  tab = open_with(Design { outline: regular(32, 1200) })
+  expect text_of(tab, "#poses-title") == "32 ways to rest"
+  expect tab.texts(css(".pose .pose-number")) == List.filled_by(32, i => "{i + 1}")
+  expect tab.texts(css("#plot .pose-number")) == List.filled_by(32, i => "{i + 1}")
+
+  // The sides are 11.25° apart, give or take the rounding of their corners.
+  for i, name in tab.texts(css(".pose b")) {
+    (size, side) = name.cut_text("° ")
+    degrees = (size.to_float() else panic("{name} isn't a lean"))
+      * if side == "left" { -1.0 } else { 1.0 }
+    expect degrees.is_near(11.25 * (F64(i) + 0.5) - 180.0, 0.4)
+  }
+
+  expect tab.count(css(".poses th")) > 0 and tab.count(css(".poses thead button")) == 0
 }
