@@ -37,6 +37,10 @@ test "a lean that's too much for one pocket gets several" {
   expect plan.added.size > 1 and center.x.atan2(-center.y).to_degrees().is_near(7.0, 0.05)
 }
 
+test "ballast is found for a piece that takes all four pockets" {
+  expect suggest(sketch(15), rolling.upright, :tungsten) is not none
+}
+
 // The search is greedy and may miss on other pieces, but a change shouldn't make it miss on these.
 test "ballast is found for a lean that one pocket is known to give" {
   set_time_limit(120s)
@@ -61,7 +65,11 @@ test "a slanted block that overhangs its foot is brought back over it" {
     outline: [corner(-900, -500), corner(0, -500), corner(950, 500), corner(50, 500)],
   }
 
-  expect suggest(Sculpture(block), rolling.upright, :tungsten) is some(plan) and plan.added.size > 0
+  plan = suggest(Sculpture(block), rolling.upright, :tungsten) else panic("no plan")
+  expect plan.added.size > 0 and plain.weighed(plan.piece.design).center.x < 0.0
+
+  // The search aims a tenth of the way in along the 900 mm foot, though it stops once it's stable.
+  expect Balance(block, rolling.upright).pivot.is_near(-90.0, 0.001)
 }
 
 test "the lightest pocket is passed over if it would leave the piece top-heavy" {

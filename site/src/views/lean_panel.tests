@@ -1,7 +1,10 @@
 import math { pi }
 import test_tabs { css, wait }
 import ../browsing { lean, open_with, saved_design, text_of }
-import ../rules/samples { half_disc }
+import ../rules/design { Design }
+import ../rules/plane { Point }
+import ../rules/samples { half_disc, weight_at }
+import ../rules/vector { Vector }
 
 with test_tabs
 
@@ -20,6 +23,38 @@ test "the ballast that's drawn and described is what's added, and it gives the l
   expect text_of(tab, "#advice") == "It rests at that lean now."
   wait(30s)
   expect lean(tab) == "4.0° left"
+}
+
+test "lead is used when it's chosen, and every pocket of it is drawn and counted" {
+  tab = open_with(half_disc())
+  tab.click("With lead")
+  tab.type("Wanted lean", "7")
+  (drawn, described) = (tab.count(css(".suggested")), text_of(tab, "#advice"))
+  tab.click("Add the ballast")
+  weights = saved_design(tab).weights
+  expect drawn > 1 and weights.size == drawn and weights.all(weight => weight.metal == :lead)
+
+  // Lead weighs 11.34 g for each cubic centimeter.
+  kilograms = pi * F64(weights.sum(weight => weight.radius * weight.radius)) * 90.0 * 0.00001134
+  sizes = weights.map(weight => "{2 * weight.radius}").join(" + ")
+  expect described.starts_with(
+    "Put {kilograms.to_fixed(0)} kg of lead in {drawn} pockets, {sizes} mm"
+  )
+}
+
+test "on the screen, the plate, its weights and the ballast are the right way up and in their places" {
+  tab = open_with(Design { ..half_disc(), weights: [weight_at(-300, -700, 100)] })
+  tab.type("Wanted lean", "4")
+  board = tab.bounding_box(css("#board"))
+  drawn = [".steel", ".weight", ".suggested"].map(mark => {
+    spot = tab.bounding_box(css("#board {mark}"))
+    x = spot.x + spot.width / 2.0 - (board.x + board.width / 2.0)
+    y = board.y + board.height / 2.0 - (spot.y + spot.height / 2.0)
+    (Vector { x, y } * (3160.0 / board.width)).rounded()
+  })
+
+  tab.click("Add the ballast")
+  expect drawn == [Point { x: 0, y: -500 }] + saved_design(tab).weights.map(weight => weight.at)
 }
 
 test "a suggestion can be dismissed, and doesn't outlive its shape" {
