@@ -40,8 +40,6 @@ pub fn suggest(piece: Sculpture, step: Int, metal: Metal) -> Plan? {
 
   var plan = Plan { piece, added: [] }
   while not rests_at(plan.piece, step) {
-    invariant plan.added.size <= 4 and every weight in plan.added { weight.metal == metal }
-
     if plan.added.size == most_pockets { return none }
     weight = try next_weight(plan.piece, step, metal)
     drawn = Design { ..plan.piece.design, weights: plan.piece.design.weights + [weight] }

@@ -107,7 +107,6 @@ pub fn Edge.meets(self, other: Edge) -> Bool {
 pub fn encloses(edges: [Edge], point: Point) -> Bool {
   claim result == (edges.count(edge => crosses_ray(edge, point)) % 2 == 1)
 
-  prove every edge in edges { edge.passes_right_of(point) == crosses_ray(edge, point) }
   proof count_same(edges, edge => edge.passes_right_of(point), edge => crosses_ray(edge, point))
   edges.count(edge => edge.passes_right_of(point)) % 2 == 1
 }

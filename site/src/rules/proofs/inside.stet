@@ -45,10 +45,6 @@ proof fn wholly_to_one_side(edge: Edge, point: Point) {
   }
 
   claim if edge.from.x <= point.x and edge.to.x <= point.x { not edge.passes_right_of(point) }
-
-  prove edge.across(point)
-    == (edge.to.x - point.x) * (point.y - edge.from.y)
-      + (edge.from.x - point.x) * (edge.to.y - point.y)
 }
 
 // A closed path leaves a region as often as it comes in. So if two tests of an edge differ just
@@ -121,6 +117,7 @@ spec fn is_swept(corner: Point, start: Point, end: Point) -> Bool {
   corner.x > start.x and (corner.y > start.y) != (corner.y > end.y)
 }
 
+// An edge comes level with the walk only outside the disc, so it's on the same side of both ends.
 proof fn walk_sideways(edge: Edge, center: Point, gap: Distance, place: Point, turn: Point) {
   require edge.clears(center, gap) and distance_squared(center, place) < gap * gap
   require turn.x == center.x and turn.y == place.y
@@ -133,12 +130,11 @@ proof fn walk_sideways(edge: Edge, center: Point, gap: Distance, place: Point, t
     spec (run, rise) = (place.x - center.x, place.y - center.y)
     prove whole * (edge.from.y - center.y) + share * (edge.to.y - edge.from.y) == whole * rise
     farther_out(x, run, rise, whole, gap)
-    spec way = if edge.to.y > edge.from.y { 1 } else { -1 }
-    prove edge.across(turn) == way * x
-    prove edge.across(place) == way * (x - whole * run)
   }
 }
 
+// Of two places on one level, the one outside a circle is farther from its middle. `x` is scaled by
+// `whole`.
 proof fn farther_out(x: Int, run: Int, rise: Int, whole: Int, gap: Int) {
   require whole > 0 and run * run + rise * rise < gap * gap
   require x * x + (whole * rise) * (whole * rise) >= whole * whole * gap * gap
@@ -148,6 +144,8 @@ proof fn farther_out(x: Int, run: Int, rise: Int, whole: Int, gap: Int) {
   prove x * x > (whole * run) * (whole * run)
 }
 
+// An edge passes over or under the whole walk, so the ray gains or loses it only at one of its
+// ends.
 proof fn walk_upright(edge: Edge, center: Point, gap: Distance, turn: Point) {
   require edge.clears(center, gap)
     and distance_squared(center, turn) < gap * gap
@@ -156,16 +154,13 @@ proof fn walk_upright(edge: Edge, center: Point, gap: Distance, turn: Point) {
     == (is_swept(edge.from, center, turn) != is_swept(edge.to, center, turn))
 
   wholly_to_one_side(edge, center)
-  wholly_to_one_side(edge, turn)
   if (edge.from.x > center.x) != (edge.to.x > center.x) {
     spec (share, whole) = ((center.x - edge.from.x).abs(), (edge.to.x - edge.from.x).abs())
     clears_all_along(edge, center, gap, share, whole)
     spec y = whole * (edge.from.y - center.y) + share * (edge.to.y - edge.from.y)
     spec rise = turn.y - center.y
-    prove whole * (edge.from.x - center.x) + share * (edge.to.x - edge.from.x) == 0
     farther_out(y, rise, 0, whole, gap)
     spec way = if edge.to.x > edge.from.x { -1 } else { 1 }
-    prove edge.across(center) == way * y
     prove edge.across(turn) == way * (y - whole * rise)
     crosses_upright(edge, center)
     crosses_upright(edge, turn)
@@ -179,8 +174,4 @@ proof fn crosses_upright(edge: Edge, point: Point) {
   spec right_end = if edge.to.x > point.x { edge.to } else { edge.from }
   spec is_over = (edge.across(point) < 0) == (edge.to.x > point.x)
   claim edge.passes_right_of(point) == (is_over != (right_end.y > point.y))
-
-  prove edge.across(point)
-    == (edge.to.x - point.x) * (point.y - edge.from.y)
-      + (edge.from.x - point.x) * (edge.to.y - point.y)
 }
