@@ -44,5 +44,9 @@ test "a shape with 32 sides has all its poses on one page, numbered, in an order
     expect degrees.is_near(11.25 * (F64(i) + 0.5) - 180.0, 0.4)
   }
 
-  expect tab.count(css(".poses th")) > 0 and tab.count(css(".poses thead button")) == 0
+  listed = text_of(tab, ".pose b")
+  for heading in ["Pose", "To tip it left", "To tip it right"] {
+    tab.double_click(css(".poses thead th", text: heading))
+    expect text_of(tab, ".pose b") == listed
+  }
 }

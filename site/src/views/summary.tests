@@ -1,7 +1,7 @@
-import test_tabs
+import test_tabs { css }
 import ../browsing { open_with, text_of }
 import ../rules/design { Design }
-import ../rules/samples { half_disc }
+import ../rules/samples { box, half_disc }
 
 test "a half disc's figures are the textbook's" with test_tabs {
   tab = open_with(half_disc())
@@ -16,4 +16,9 @@ test "a half disc's figures are the textbook's" with test_tabs {
 test "a thicker plate weighs more, sways as before, and is harder to fell" with test_tabs {
   tab = open_with(Design { ..half_disc(), thickness: 300 })
   expect text_of(tab, ".summary dd") == "2.00 × 1.00 m | 3,699 kg | 2.5 s | 14.6°"
+}
+
+test "a post that one person could tip is marked as poor" with test_tabs {
+  tab = open_with(Design { outline: box(-100, -1000, 100, 1000) })
+  expect tab.texts(css(".summary.poor strong")) == ["One person could tip it over."]
 }
