@@ -1,6 +1,7 @@
+import ./curve
 import ./design { Design }
 import ./presets { Preset }
-import ./samples { box, corner, half_disc, mirrored, slab }
+import ./samples { box, corner, half_disc, mirrored, regular, slab, weight_at }
 import ./sculpture { Sculpture }
 
 fn verdict_on(drawn: Design) -> Verdict { verdict(rolling.roll(Sculpture(drawn))) }
@@ -21,6 +22,14 @@ test "a post is a danger until it takes more than one adult's 400 N" {
   expect verdict_on(Design { outline: box(-100, -1000, 100, 1000) }).tone == :poor
   expect verdict_on(Design { outline: box(-105, -1000, 105, 1000) }).tone == :fair
   expect verdict_on(half_disc()).tone == :good
+}
+
+test "a wheel that one adult could roll right over is a danger, though it has just one pose" {
+  // It weighs 36,450 N, and the weight puts its center 2.8 mm below its middle.
+  rim = regular(12, 1000).map(knot => curve.Knot { at: knot.at })
+  wheel = Design { outline: rim, weights: [weight_at(0, -800, 60, :tungsten)] }
+  expect rolling.roll(Sculpture(wheel)).poses.size == 1
+  expect headline(wheel) == "One person could tip it over."
 }
 
 test "the warning names the side that's easier" {
