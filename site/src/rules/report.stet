@@ -23,8 +23,7 @@ pub fn pushers(newtons: F64) -> Text {
 pub fn verdict(roll: Roll) -> Verdict {
   // Nobody is reassured about a piece that rests nowhere, or that one adult could push over.
   claim if result.tone != :poor {
-    roll.home() is some(home)
-      and (roll.poses.size == 1 or not (tipping.easiest(roll, home).newtons <= 400.0))
+    roll.home() is some(home) and not (tipping.easiest(roll, home).newtons <= 400.0)
   }
 
   home = roll.home() else return poor(
