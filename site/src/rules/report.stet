@@ -41,15 +41,15 @@ pub fn verdict(roll: Roll) -> Verdict {
 }
 
 fn standing_verdict(roll: Roll, home: Pose, stance: Str) -> Verdict {
+  over = tipping.easiest(roll, home)
+  risk = "It tips if it’s rolled {over.degrees.to_fixed(1)}° to the {over.side.name}, which takes"
+    + " {quantity(over.newtons, "N")}: about {pushers(over.newtons)}."
+  if over.newtons <= adult_push { return poor("One person could tip it over.", risk) }
   if roll.poses.size == 1 {
     detail = "It has just one resting pose, so it rolls back from any other."
     return Verdict { tone: :good, headline: "It always comes back, {stance}.", detail }
   }
 
-  over = tipping.easiest(roll, home)
-  risk = "It tips if it’s rolled {over.degrees.to_fixed(1)}° to the {over.side.name}, which takes"
-    + " {quantity(over.newtons, "N")}: about {pushers(over.newtons)}."
-  if over.newtons <= adult_push { return poor("One person could tip it over.", risk) }
   if rocking.is_planted(roll.outline, home.step) {
     return Verdict { tone: :fair, headline: "It stands {stance}, but won’t sway.", detail: risk }
   }
