@@ -32,6 +32,16 @@ test "a wheel that one adult could roll right over is a danger, though it has ju
   expect headline(wheel) == "One person could tip it over."
 }
 
+test "a thin plate that one adult could push onto its face is a danger" {
+  // At 50 mm the seed weighs 7,065 N, on a lever of 25 mm against the hand's 1.2 m.
+  seed = Design { ..Preset.seed.piece().design, thickness: 50 }
+  expect verdict_on(seed) == Verdict {
+    tone: :poor,
+    headline: "One person could push it onto its face.",
+    detail: "A push of 147 N on its face would fell it. Choose a thicker plate.",
+  }
+}
+
 test "the warning names the side that's easier" {
   wedge = Design { outline: [corner(0, 0), corner(900, 0), corner(0, 600)], thickness: 100 }
   expect verdict_on(wedge).detail
