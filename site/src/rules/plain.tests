@@ -101,3 +101,28 @@ pub fn height(ring: [Vector], center: Vector, degrees: F64) -> F64 {
   depths = ring.map(place => (place.x - center.x) * sin - (place.y - center.y) * cos)
   depths.max() else panic("a ring has places")
 }
+
+// The lightest level push, in newtons, that fells a piece from this lean: either by rolling it
+// until its center starts to drop, or by tilting it about the edge of its thickness.
+pub fn lightest_push(drawn: Design, degrees: F64) -> F64 {
+  (ring, body) = (traced(drawn.outline, count: 60), weighed(drawn))
+  hand = hand_height(ring, body.center, degrees)
+  leverages = [-0.1, 0.1].map(turn => steepest_rise(ring, body.center, degrees, turn))
+  least = min(min(leverages[0], leverages[1]), F64(drawn.thickness) / 2.0 / hand)
+  least * body.mass * F64(drawn.thickness) * 9.81
+}
+
+fn hand_height(ring: [Vector], center: Vector, degrees: F64) -> F64 {
+  min(1200.0, height(ring, center, degrees) + height(ring, center, degrees + 180.0))
+}
+
+// The most that the center rises for each millimeter that the hand moves.
+fn steepest_rise(ring: [Vector], center: Vector, from: F64, turn: F64) -> F64 {
+  var steepest = 0.0, degrees = from + turn
+  loop {
+    rise = height(ring, center, degrees + turn) - height(ring, center, degrees)
+    if rise < -0.01 { return steepest }
+    steepest = max(steepest, rise / (turn.abs().to_radians() * hand_height(ring, center, degrees)))
+    degrees += turn
+  }
+}

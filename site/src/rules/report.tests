@@ -1,8 +1,10 @@
 import ./curve
 import ./design { Design }
+import ./plain
 import ./presets { Preset }
 import ./samples { box, corner, half_disc, mirrored, regular, slab, weight_at }
 import ./sculpture { Sculpture }
+import ./sketches { sketch }
 
 fn verdict_on(drawn: Design) -> Verdict { verdict(rolling.roll(Sculpture(drawn))) }
 fn headline(drawn: Design) -> Text { verdict_on(drawn).headline }
@@ -40,6 +42,19 @@ test "a thin plate that one adult could push onto its face is a danger" {
     headline: "One person could push it onto its face.",
     detail: "A push of 147 N on its face would fell it. Choose a thicker plate.",
   }
+}
+
+// The plain model's pushes are rough, so it can't judge those that are near an adult's 400 N.
+test "any standing piece gets a warning just if one adult could fell it, in any direction" {
+  set_time_limit(120s)
+  piece = sketch(each(0..40))
+  roll = rolling.roll(piece)
+  home = roll.home() else panic("a sketch rests")
+  lean = F64(home.step) / 10.0 - 180.0
+  if lean.abs() > 45.0 { return }
+  push = plain.lightest_push(piece.design, lean)
+  if push < 350.0 { expect verdict(roll).tone == :poor }
+  if push > 450.0 { expect verdict(roll).tone != :poor }
 }
 
 test "the warning names the side that's easier" {
