@@ -23,7 +23,9 @@ pub fn pushers(newtons: F64) -> Text {
 pub fn verdict(roll: Roll) -> Verdict {
   // Nobody is reassured about a piece that rests nowhere, or that one adult could push over.
   claim if result.tone != :poor {
-    roll.home() is some(home) and not (tipping.easiest(roll, home).newtons <= 400.0)
+    roll.home() is some(home)
+      and not (tipping.easiest(roll, home).newtons <= 400.0)
+      and not (tipping.face_newtons(roll, home) <= 400.0)
   }
 
   home = roll.home() else return poor(
@@ -45,6 +47,13 @@ fn standing_verdict(roll: Roll, home: Pose, stance: Str) -> Verdict {
   risk = "It tips if it’s rolled {over.degrees.to_fixed(1)}° to the {over.side.name}, which takes"
     + " {quantity(over.newtons, "N")}: about {pushers(over.newtons)}."
   if over.newtons <= adult_push { return poor("One person could tip it over.", risk) }
+  face_push = tipping.face_newtons(roll, home)
+  if face_push <= adult_push {
+    detail =
+      "A push of {quantity(face_push, "N")} on its face would fell it. Choose a thicker plate."
+    return poor("One person could push it onto its face.", detail)
+  }
+
   if roll.poses.size == 1 {
     detail = "It has just one resting pose, so it rolls back from any other."
     return Verdict { tone: :good, headline: "It always comes back, {stance}.", detail }

@@ -20,10 +20,16 @@ test "each kind of shape gets its own verdict" {
 }
 
 test "a post is a danger until it takes more than one adult's 400 N" {
-  // These weigh 4,621 N and 4,852 N, on levers of 100 mm and 105 mm against the hand's 1.2 m.
-  expect verdict_on(Design { outline: box(-100, -1000, 100, 1000) }).tone == :poor
-  expect verdict_on(Design { outline: box(-105, -1000, 105, 1000) }).tone == :fair
+  // These weigh 7,639 N and 7,886 N, on levers of 62 mm and 64 mm against the hand's 1.2 m.
+  expect verdict_on(Design { outline: box(-62, -1000, 62, 1000), thickness: 400 }).tone == :poor
+  expect verdict_on(Design { outline: box(-64, -1000, 64, 1000), thickness: 400 }).tone == :fair
   expect verdict_on(half_disc()).tone == :good
+}
+
+test "so is a slab that's pushed on its face" {
+  // These weigh 12,013 N and 12,321 N, on levers of 39 mm and 40 mm.
+  expect verdict_on(Design { ..slab(), thickness: 78 }).tone == :poor
+  expect verdict_on(Design { ..slab(), thickness: 80 }).tone == :fair
 }
 
 test "a wheel that one adult could roll right over is a danger, though it has just one pose" {
@@ -58,11 +64,11 @@ test "any standing piece gets a warning just if one adult could fell it, in any 
 }
 
 test "the warning names the side that's easier" {
-  wedge = Design { outline: [corner(0, 0), corner(900, 0), corner(0, 600)], thickness: 100 }
+  wedge = Design { outline: [corner(0, 0), corner(900, 0), corner(0, 600)], thickness: 200 }
   expect verdict_on(wedge).detail
-    == "It tips if it’s rolled 56.3° to the left, which takes 1,039 N: about 3 adults."
+    == "It tips if it’s rolled 56.3° to the left, which takes 2,078 N: about 6 adults."
   expect verdict_on(mirrored(wedge)).detail
-    == "It tips if it’s rolled 56.3° to the right, which takes 1,039 N: about 3 adults."
+    == "It tips if it’s rolled 56.3° to the right, which takes 2,078 N: about 6 adults."
 }
 
 test "a piece that leans by 40° either way is standing, and one that leans by 50° isn't" {

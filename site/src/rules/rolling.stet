@@ -19,6 +19,7 @@ pub data Roll {
   center: Vector,
   gyration_squared: F64,
   kilograms: F64,
+  thickness: Int,
   heights: List<Height>,
   poses: List<Pose>,
 }
@@ -35,6 +36,7 @@ pub fn roll(piece: Sculpture) -> Roll {
     center,
     gyration_squared: moments.gyration_squared(),
     kilograms: mass.kilograms(piece.design),
+    thickness: piece.design.thickness,
     poses: poses.find(heights),
     heights,
   }

@@ -35,16 +35,21 @@ pub fn push_needed(roll: Roll, from: Int, side: Side, distance: Int) -> F64 {
   for done in 0..distance {
     step = from + side.sign * done
     lever = if side == :right { roll.slope(step) } else { -roll.slope(step - 1) }
-    arm = min(hand_height, roll.stature(F64(step)))
-    hardest = max(hardest, lever / arm)
+    hardest = max(hardest, lever / push_height(roll, step))
   }
 
   hardest * weight_in_newtons(roll)
 }
 
+fn push_height(roll: Roll, step: Int) -> F64 { min(hand_height, roll.stature(F64(step))) }
 fn weight_in_newtons(roll: Roll) -> F64 { roll.kilograms * gravity / 1000.0 }
 
 // How far the plate can be tilted out of its own plane before it falls on its face.
-pub fn face_degrees(roll: Roll, pose: Pose, thickness: Int) -> F64 {
-  (F64(thickness) / 2.0).atan2(roll.heights[pose.step]).to_degrees()
+pub fn face_degrees(roll: Roll, pose: Pose) -> F64 {
+  (F64(roll.thickness) / 2.0).atan2(roll.heights[pose.step]).to_degrees()
+}
+
+// The push that starts that tilt. It only gets easier from there.
+pub fn face_newtons(roll: Roll, pose: Pose) -> F64 {
+  weight_in_newtons(roll) * F64(roll.thickness) / 2.0 / push_height(roll, pose.step)
 }

@@ -10,8 +10,12 @@ test "a standing slab tips when its center is lifted over a corner" {
 
   // It weighs 15,402 N, on a lever of 0.5 m against the hand's 1.2 m.
   expect over.newtons.is_near(6417.0, 15.0)
-  expect face_degrees(roll, roll.poses[2], 100).is_near(2.862, 0.001)
-  expect face_degrees(roll, roll.poses[1], 100).is_near(5.711, 0.001)
+  expect face_degrees(roll, roll.poses[2]).is_near(2.862, 0.001)
+  expect face_degrees(roll, roll.poses[1]).is_near(5.711, 0.001)
+
+  // On its face, the lever is 50 mm. Lying down, it's pushed at its top, which is 1 m up.
+  expect face_newtons(roll, roll.poses[2]).is_near(641.7, 0.1)
+  expect face_newtons(roll, roll.poses[1]).is_near(770.1, 0.1)
 }
 
 test "a low wedge is pushed at its top, and goes more easily over its blunt end" {

@@ -23,7 +23,7 @@ pub view Summary() {
 
 view HomeFigures(home: Pose) {
   live period = rocking.period(studio.roll, home).map(seconds => "{seconds.to_fixed(1)} s")
-  live face = tipping.face_degrees(studio.roll, home, studio.piece.design.thickness)
+  live face = tipping.face_degrees(studio.roll, home)
 
   <Figure name="One sway" text={@period else "none"}/>
   <Figure name="Falls on its face at" text="{@face.to_fixed(1)}°"/>
