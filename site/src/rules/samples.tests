@@ -38,6 +38,13 @@ pub fn half_disc() -> Design {
   Design { outline, thickness: 100 }
 }
 
+// It's 1 m tall, on a foot that runs from -900 to 0. Its top is `slant` farther to the right.
+pub fn slanted_block(slant: Coordinate) -> Design {
+  Design {
+    outline: [corner(-900, -500), corner(0, -500), corner(slant, 500), corner(slant - 900, 500)],
+  }
+}
+
 // The design as it looks from behind.
 pub fn mirrored(take drawn: Design) -> Design {
   for edit knot in drawn.outline { knot.at.x = -knot.at.x }

@@ -3,7 +3,7 @@ import test_tabs { css, wait }
 import ../browsing { lean, open_with, saved_design, text_of }
 import ../rules/design { Design }
 import ../rules/plane { Point }
-import ../rules/samples { half_disc, weight_at }
+import ../rules/samples { half_disc, slanted_block, weight_at }
 import ../rules/vector { Vector }
 
 with test_tabs
@@ -75,4 +75,12 @@ test "a fallen piece is stood up to show its new lean" {
   tab.type("Wanted lean", "3")
   tab.click("Add the ballast")
   expect lean(tab) == "3.0° right"
+}
+
+test "ballast that leaves a piece for a child to tip comes with a warning, which stays once it's added" {
+  tab = open_with(slanted_block(1050))
+  tab.click("Suggest ballast")
+  expect text_of(tab, "#advice").contains("gold. Take care at that lean. One person could tip it")
+  tab.click("Add the ballast")
+  expect text_of(tab, "#advice").contains("now. Take care at that lean. One person could tip it")
 }
