@@ -2,8 +2,10 @@ import math { pi }
 import test_tabs { css, wait }
 import ../browsing { lean, open_with, saved_design, text_of }
 import ../rules/design { Design }
+import ../rules/plain
 import ../rules/plane { Point }
 import ../rules/samples { half_disc, slanted_block, weight_at }
+import ../rules/sketches { sketch }
 import ../rules/vector { Vector }
 
 with test_tabs
@@ -83,4 +85,20 @@ test "ballast that leaves a piece for a child to tip comes with a warning, which
   expect text_of(tab, "#advice").contains("gold. Take care at that lean. One person could tip it")
   tab.click("Add the ballast")
   expect text_of(tab, "#advice").contains("now. Take care at that lean. One person could tip it")
+}
+
+// The plain model's pushes are rough, so it can't judge those that are near an adult's 400 N.
+test "on any piece, a suggestion has a warning just if one adult could then fell it from that lean" {
+  set_time_limit(120s)
+  tab = open_with(sketch(each(0, 1, 3, 4, 6, 38)).design)
+  for wanted in [-20, 10] {
+    tab.type("Wanted lean", "{wanted}")
+    if not tab.is_visible("Add the ballast") { continue }
+    is_warned = text_of(tab, "#advice").contains("One person could")
+    tab.click("Add the ballast")
+    push = plain.lightest_push(saved_design(tab), F64(wanted))
+    if push < 350.0 { expect is_warned }
+    if push > 450.0 { expect not is_warned }
+    tab.click("Undo")
+  }
 }
