@@ -43,27 +43,47 @@ pub fn verdict(roll: Roll) -> Verdict {
 }
 
 fn standing_verdict(roll: Roll, home: Pose, stance: Str) -> Verdict {
-  over = tipping.easiest(roll, home)
-  risk = "It tips if it’s rolled {over.degrees.to_fixed(1)}° to the {over.side.name}, which takes"
-    + " {quantity(over.newtons, "N")}: about {pushers(over.newtons)}."
-  if over.newtons <= adult_push { return poor("One person could tip it over.", risk) }
-  face_push = tipping.face_newtons(roll, home)
+  if warning(roll, home) is some(danger) { return danger }
+  if roll.poses.size == 1 {
+    detail = "It has just one resting pose, so it rolls back from any other."
+    return Verdict { tone: :good, headline: "It always comes back, {stance}.", detail }
+  }
+
+  risk = tipping_risk(roll, home)
+  if rocking.is_planted(roll.outline, home.step) {
+    return Verdict { tone: :fair, headline: "It stands {stance}, but won’t sway.", detail: risk }
+  }
+
+  Verdict { tone: :good, headline: "It sways and comes back, {stance}.", detail: risk }
+}
+
+// What to say of a pose that one adult could push the piece out of.
+pub fn warning(roll: Roll, pose: Pose) -> Verdict? {
+  claim (result is not none)
+    == (tipping.easiest(roll, pose).newtons <= 400.0 or tipping.face_newtons(roll, pose) <= 400.0)
+
+  if tipping.easiest(roll, pose).newtons <= adult_push {
+    return poor("One person could tip it over.", tipping_risk(roll, pose))
+  }
+
+  face_push = tipping.face_newtons(roll, pose)
   if face_push <= adult_push {
     detail =
       "A push of {quantity(face_push, "N")} on its face would fell it. Choose a thicker plate."
     return poor("One person could push it onto its face.", detail)
   }
 
-  if roll.poses.size == 1 {
-    detail = "It has just one resting pose, so it rolls back from any other."
-    return Verdict { tone: :good, headline: "It always comes back, {stance}.", detail }
-  }
+  none
+}
 
-  if rocking.is_planted(roll.outline, home.step) {
-    return Verdict { tone: :fair, headline: "It stands {stance}, but won’t sway.", detail: risk }
-  }
+pub fn warning_at(roll: Roll, step: Int) -> Verdict? {
+  warning(roll, roll.poses.first_where(pose => pose.step == step) else panic("it must rest there"))
+}
 
-  Verdict { tone: :good, headline: "It sways and comes back, {stance}.", detail: risk }
+fn tipping_risk(roll: Roll, pose: Pose) -> Text {
+  over = tipping.easiest(roll, pose)
+  "It tips if it’s rolled {over.degrees.to_fixed(1)}° to the {over.side.name}, which takes"
+    + " {quantity(over.newtons, "N")}: about {pushers(over.newtons)}."
 }
 
 fn poor(headline: Str, detail: Str) -> Verdict { Verdict { tone: :poor, headline, detail } }

@@ -1,6 +1,7 @@
 // The lean that the sculptor wants, and the ballast that would give it.
 import ../rules/ballast { Plan }
 import ../rules/design { Metal }
+import ../rules/report { Verdict }
 import ../rules/rolling
 import ./studio
 import ./sway
@@ -12,6 +13,13 @@ pub var is_wanted = false
 // The plan follows the piece, so it's never stale. The search is too slow to run during a drag.
 pub live plan: Plan? = if @is_wanted and not studio.is_dragging {
   ballast.suggest(studio.piece, rolling.step_at(@lean), @metal)
+} else {
+  none
+}
+
+// The verdict is about the piece as it is, so the planned pose needs a warning of its own.
+pub live warning: Verdict? = if @plan is some(plan) {
+  report.warning_at(rolling.roll(plan.piece), rolling.step_at(@lean))
 } else {
   none
 }

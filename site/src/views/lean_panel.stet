@@ -58,7 +58,9 @@ fn answer() -> Text {
     return "No ballast was found for that lean. Try {remedy}, or a hole on the other side."
   }
 
-  if plan.added.is_empty() { "It rests at that lean now." } else { describe(plan.added) }
+  offer = if plan.added.is_empty() { "It rests at that lean now." } else { describe(plan.added) }
+  warning = advice.warning else return offer
+  "{offer} Take care at that lean. {warning.headline} {warning.detail}"
 }
 
 fn describe(added: [Weight]) -> Text {
