@@ -1,7 +1,7 @@
 import random
 import ./plain
 import ./presets { Preset }
-import ./samples { box, corner, half_disc, slab }
+import ./samples { box, corner, half_disc, slab, slanted_block }
 import ./sketches { sketch }
 
 test "ballast for a half disc puts its center of mass under the center of its curve" {
@@ -61,15 +61,16 @@ test "ballast is found for a lean that one pocket is known to give" {
 }
 
 test "a slanted block that overhangs its foot is brought back over it" {
-  block = Design {
-    outline: [corner(-900, -500), corner(0, -500), corner(950, 500), corner(50, 500)],
-  }
+  plan = suggest(Sculpture(slanted_block(950)), rolling.upright, :tungsten) else panic("no plan")
 
-  plan = suggest(Sculpture(block), rolling.upright, :tungsten) else panic("no plan")
+  // The search aims a tenth of the way in along the 900 mm foot.
+  expect Balance(slanted_block(950), rolling.upright).pivot.is_near(-90.0, 0.001)
   expect plan.added.size > 0 and plain.weighed(plan.piece.design).center.x < 0.0
+}
 
-  // The search aims a tenth of the way in along the 900 mm foot, though it stops once it's stable.
-  expect Balance(block, rolling.upright).pivot.is_near(-90.0, 0.001)
+test "it's brought far enough that one adult can't tip it" {
+  plan = suggest(Sculpture(slanted_block(950)), rolling.upright, :tungsten) else panic("no plan")
+  expect plain.lightest_push(plan.piece.design, 0.0) > 400.0
 }
 
 test "the lightest pocket is passed over if it would leave the piece top-heavy" {
