@@ -1,7 +1,7 @@
 import random
 import ./plain
 import ./presets { Preset }
-import ./samples { box, corner, half_disc, slab, slanted_block }
+import ./samples { box, corner, half_disc, mirrored, slab, slanted_block }
 import ./sketches { sketch }
 
 test "ballast for a half disc puts its center of mass under the center of its curve" {
@@ -71,6 +71,17 @@ test "a slanted block that overhangs its foot is brought back over it" {
 test "it's brought far enough that one adult can't tip it" {
   plan = suggest(Sculpture(slanted_block(950)), rolling.upright, :tungsten) else panic("no plan")
   expect plain.lightest_push(plan.piece.design, 0.0) > 400.0
+}
+
+test "ballast for any overhang goes on to a tenth of the foot, unless pockets or room run out" {
+  set_time_limit(120s)
+  slant = 900 + 20 * each(0..8)
+  (drawn, inward) = each((slanted_block(slant), -1.0), (mirrored(slanted_block(slant)), 1.0))
+  plan = suggest(Sculpture(drawn), rolling.upright, :tungsten) else panic("no plan")
+  margin = plain.weighed(plan.piece.design).center.x * inward
+  has_room = room.spots(plan.piece).any(spot => F64(spot.at.x) * inward > 90.0)
+  expect margin > 0.0
+  expect margin.is_near(90.0, 1.0) or plan.added.size == 4 or not has_room
 }
 
 test "the lightest pocket is passed over if it would leave the piece top-heavy" {
