@@ -39,15 +39,29 @@ pub fn suggest(piece: Sculpture, step: Int, metal: Metal) -> Plan? {
   }
 
   var plan = Plan { piece, added: [] }
-  while not rests_at(plan.piece, step) {
-    if plan.added.size == most_pockets { return none }
-    weight = try next_weight(plan.piece, step, metal)
-    drawn = Design { ..plan.piece.design, weights: plan.piece.design.weights + [weight] }
-    plan.piece = Sculpture(drawn) catch _ { return none }
-    plan.added.push(weight)
+  while not rests_at(plan.piece, step) { plan = try plan.with_next_pocket(step, metal) }
+
+  // A piece rests as soon as its center is over a flat side at all, where a touch could tip it.
+  while not plan.added.is_empty() and is_near_edge_of_foot(plan.piece, step) {
+    firmer = (copy plan).with_next_pocket(step, metal) else break
+    if not rests_at(firmer.piece, step) { break }
+    plan = firmer
   }
 
   plan
+}
+
+fn Plan.with_next_pocket(take self, step: Int, metal: Metal) -> Plan? {
+  if @added.size == most_pockets { return none }
+  weight = try next_weight(@piece, step, metal)
+  drawn = Design { ..@piece.design, weights: @piece.design.weights + [weight] }
+  Plan { piece: Sculpture(drawn) catch _ { return none }, added: @added + [weight] }
+}
+
+// Whether the center of mass is over a millimeter short of where it should be on a flat side.
+fn is_near_edge_of_foot(piece: Sculpture, step: Int) -> Bool {
+  balance = Balance(piece.design, step)
+  rocking.is_planted(balance.outline, step) and balance.shortfall().abs() > balance.moments.area
 }
 
 fn rests_at(piece: Sculpture, step: Int) -> Bool {
