@@ -55,7 +55,8 @@ fn Plan.with_next_pocket(take self, step: Int, metal: Metal) -> Plan? {
   if @added.size == most_pockets { return none }
   weight = try next_weight(@piece, step, metal)
   drawn = Design { ..@piece.design, weights: @piece.design.weights + [weight] }
-  Plan { piece: Sculpture(drawn) catch _ { return none }, added: @added + [weight] }
+  piece = Sculpture(drawn) catch flaw { panic("a proposed pocket must fit: {flaw.message}") }
+  Plan { piece, added: @added + [weight] }
 }
 
 // Whether the center of mass is over a millimeter short of where it should be on a flat side.

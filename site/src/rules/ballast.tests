@@ -37,6 +37,13 @@ test "a lean that's too much for one pocket gets several" {
   expect plan.added.size > 1 and center.x.atan2(-center.y).to_degrees().is_near(7.0, 0.05)
 }
 
+test "a plan is given just if the piece can hold that many more weights" {
+  (lean, needed) = each((4, 1), (7, 2))
+  weights = List.filled_by(each(0..=8), i => samples.weight_at(0, -100 - 100 * i, 20))
+  plan = suggest(Sculpture(Design { ..half_disc(), weights }), rolling.step_at(lean), :lead)
+  expect plan?.added.size == if weights.size + needed <= 8 { some(needed) } else { none }
+}
+
 test "ballast is found for a piece that takes all four pockets" {
   expect suggest(sketch(15), rolling.upright, :tungsten) is not none
 }
