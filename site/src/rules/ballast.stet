@@ -7,7 +7,7 @@ import ./poses
 import ./rocking
 import ./rolling
 import ./room { Spot }
-import ./sculpture { Sculpture }
+import ./sculpture { Sculpture, most_weights }
 import ./steel
 import ./vector { Vector }
 
@@ -51,8 +51,13 @@ pub fn suggest(piece: Sculpture, step: Int, metal: Metal) -> Plan? {
   plan
 }
 
+// Whether the weights that a piece already has leave a plan fewer pockets than usual.
+pub fn is_short_of_pockets(piece: Sculpture) -> Bool {
+  piece.design.weights.size + most_pockets > most_weights
+}
+
 fn Plan.with_next_pocket(take self, step: Int, metal: Metal) -> Plan? {
-  if @added.size == most_pockets { return none }
+  if @added.size == most_pockets or @piece.design.weights.size == most_weights { return none }
   weight = try next_weight(@piece, step, metal)
   drawn = Design { ..@piece.design, weights: @piece.design.weights + [weight] }
   piece = Sculpture(drawn) catch flaw { panic("a proposed pocket must fit: {flaw.message}") }

@@ -38,7 +38,7 @@ test "a lean that's too much for one pocket gets several" {
 }
 
 test "a plan is given just if the piece can hold that many more weights" {
-  (lean, needed) = each((4, 1), (7, 2))
+  (lean, needed) = each((4, 1), (7, 3))
   weights = List.filled_by(each(0..=8), i => samples.weight_at(0, -100 - 100 * i, 20))
   plan = suggest(Sculpture(Design { ..half_disc(), weights }), rolling.step_at(lean), :lead)
   expect plan?.added.size == if weights.size + needed <= 8 { some(needed) } else { none }

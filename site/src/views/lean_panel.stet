@@ -1,8 +1,10 @@
 // Asks for a lean, and offers the ballast for it.
+import ../rules/ballast
 import ../rules/design { Metal, Weight }
 import ../rules/figures { quantity }
 import ../rules/mass
 import ../rules/rolling
+import ../rules/sculpture { most_weights }
 import ../state/advice
 import ../state/studio
 import ./marks { Thumbnail }
@@ -53,14 +55,20 @@ fn answer() -> Text {
   }
 
   if studio.is_dragging { return "Let go to see the ballast for this shape." }
-  plan = advice.plan else {
-    remedy = if advice.metal == :lead { "tungsten" } else { "a rounder base" }
-    return "No ballast was found for that lean. Try {remedy}, or a hole on the other side."
-  }
-
+  plan = advice.plan else return "No ballast was found for that lean. {remedy()}"
   offer = if plan.added.is_empty() { "It rests at that lean now." } else { describe(plan.added) }
   warning = advice.warning else return offer
   "{offer} Take care at that lean. {warning.headline} {warning.detail}"
+}
+
+fn remedy() -> Text {
+  if ballast.is_short_of_pockets(studio.piece) {
+    held = studio.piece.design.weights.size
+    return "It can hold {most_weights} weights and has {held}, so try removing some."
+  }
+
+  other = if advice.metal == :lead { "tungsten" } else { "a rounder base" }
+  "Try {other}, or a hole on the other side."
 }
 
 fn describe(added: [Weight]) -> Text {

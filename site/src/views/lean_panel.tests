@@ -67,7 +67,8 @@ test "a suggestion can be dismissed, and doesn't outlive its shape" {
   tab.click("Suggest ballast")
   expect tab.count(css(".suggested")) == 1 and tab.is_visible("Add the ballast")
   tab.click("Boulder")
-  expect text_of(tab, "#advice").starts_with("No ballast was found")
+  expect text_of(tab, "#advice")
+    == "No ballast was found for that lean. Try a rounder base, or a hole on the other side."
   expect tab.count(css(".suggested")) == 0 and not tab.is_visible("Add the ballast")
 }
 
