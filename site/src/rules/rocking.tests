@@ -1,5 +1,5 @@
 import ./design { Design }
-import ./samples { corner, half_disc, mirrored, slab }
+import ./samples { box, corner, half_disc, mirrored, slab }
 import ./sculpture { Sculpture }
 import ./sketches { sketch }
 
@@ -101,4 +101,11 @@ test "a block that all but overhangs its foot is still standing after a nudge aw
 
   roll = rolling.roll(Sculpture(block))
   expect resting_step(roll, Motion { step: 1800.0 }.nudged(roll, :left)) == 1800.0
+}
+
+test "a wide block is rocked as far by a nudge to the left as by one to the right" {
+  roll = rolling.roll(Sculpture(Design { outline: box(-1000, 0, 1000, 400) }))
+  swings =
+    Side.all.map(side => Motion { step: 1800.0 }.nudged(roll, side).after(roll, 0.2).step - 1800.0)
+  expect swings[1] > 50.0 and swings[0].is_near(-swings[1], 0.01)
 }
