@@ -70,6 +70,20 @@ test "seen from behind, a piece has the same poses and sways in the same time" (
   }
 }
 
+test "seen from behind, a nudged piece moves in the same way" (seed: u16, side: Side) {
+  set_time_limit(120s)
+  piece = sketch(seed)
+  (front, back) = (rolling.roll(piece), rolling.roll(Sculpture(mirrored(piece.design))))
+  for pose in front.poses {
+    seen = Motion { step: F64(pose.step) }.nudged(front, side).after(front, 0.5)
+    twin = Motion { step: F64(3600 - pose.step) }.nudged(
+      back,
+      if side == :left { :right } else { :left },
+    )
+    expect twin.after(back, 0.5).step.is_near(3600.0 - seen.step, 0.01)
+  }
+}
+
 test "one nudge never tips a resting piece" {
   roll = rolling.roll(Sculpture(each(slab(), half_disc())))
   for pose in roll.poses {
