@@ -16,8 +16,14 @@ pub data Motion { step: F64, speed: F64 = 0.0 }
 
 // The distance that turns the piece's rate of turning into its speed.
 fn arm(roll: Roll, step: Int) -> F64 {
-  (height, slope) = (poses.height_at(roll.heights, step), roll.slope(step))
+  (height, slope) = (height_between(roll, F64(step) + 0.5), roll.slope(step))
   (roll.gyration_squared + height * height + slope * slope).sqrt()
+}
+
+// To the motion, the height runs straight from each step to the next.
+fn height_between(roll: Roll, step: F64) -> F64 {
+  whole = step.floor().to_int_clamped()
+  poses.height_at(roll.heights, whole) + roll.slope(whole) * (step - F64(whole)) * step_radians
 }
 
 pub fn Motion.after(self, roll: Roll, seconds: F64) -> Motion {
@@ -28,17 +34,22 @@ pub fn Motion.after(self, roll: Roll, seconds: F64) -> Motion {
 }
 
 fn Motion.tick(edit self, roll: Roll, seconds: F64) {
-  from = @step.floor().to_int_clamped()
+  from = @interval()
   @speed -= (gravity * roll.slope(from) / arm(roll, from) + drag * @speed) * seconds
   @step += @speed / arm(roll, from) * seconds / step_radians
-  @speed *= kept_on_landing(roll, from, @step.floor().to_int_clamped())
+  @speed *= kept_on_landing(roll, from, @interval())
+}
+
+// The piece is between this step and the next. On a whole step, that depends on where it's heading.
+fn Motion.interval(self) -> Int {
+  (if @speed < 0.0 { @step.ceil() - 1.0 } else { @step.floor() }).to_int_clamped()
 }
 
 // When a flat side slaps down, the contact jumps, and only the angular momentum about the new
 // contact is kept. On a curve the contact doesn't jump, and this is 1.
 fn kept_on_landing(roll: Roll, from: Int, to: Int) -> F64 {
   (before, after) = (roll.slope(from), roll.slope(to))
-  level = roll.gyration_squared + poses.height_at(roll.heights, to).powi(2)
+  level = roll.gyration_squared + height_between(roll, F64(to) + 0.5).powi(2)
   max(0.0, (level + before * after) / ((level + before * before) * (level + after * after)).sqrt())
 }
 
