@@ -123,3 +123,14 @@ test "a wide block is rocked as far by a nudge to the left as by one to the righ
     Side.all.map(side => Motion { step: 1800.0 }.nudged(roll, side).after(roll, 0.2).step - 1800.0)
   expect swings[1] > 50.0 and swings[0].is_near(-swings[1], 0.01)
 }
+
+test "a pose that's a fraction of a degree from tipping is kept, whether it's left alone or nudged" {
+  block = Design { outline: [corner(-105, -3), corner(0, 0), corner(102, 99), corner(-3, 99)] }
+  roll = rolling.roll(Sculpture(each(block, mirrored(block))))
+  pose = roll.home() else panic("a block rests")
+  expect min(pose.left_reach, pose.right_reach) == 1
+  placed = Motion { step: F64(pose.step) }
+  for start in [placed, placed.nudged(roll, :left), placed.nudged(roll, :right)] {
+    expect resting_step(roll, start) == F64(pose.step)
+  }
+}
