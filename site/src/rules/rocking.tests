@@ -108,6 +108,26 @@ test "a nudge has too little energy to reach the tipping point on either side" (
   }
 }
 
+// How high the center of mass could climb with all of the piece's energy.
+fn highest_reach(roll: Roll, motion: Motion) -> F64 {
+  (whole, part) = (motion.step.floor().to_int_clamped(), motion.step - motion.step.floor())
+  (low, high) = (roll.heights[whole.floor_mod(3600)], roll.heights[(whole + 1).floor_mod(3600)])
+  low + (high - low) * part + motion.speed * motion.speed / (2.0 * 9810.0)
+}
+
+test "a piece never gains energy as it moves" (seed: u16, offset: i8, speed: i8) {
+  set_time_limit(120s)
+  roll = rolling.roll(sketch(seed))
+  for pose in roll.poses {
+    var motion = Motion { step: F64(pose.step) + F64(offset) / 8.0, speed: F64(speed) }
+    for _ in 0..300 {
+      before = highest_reach(roll, motion)
+      motion = motion.after(roll, 0.001)
+      expect highest_reach(roll, motion) <= before + 0.000000001
+    }
+  }
+}
+
 test "a block that all but overhangs its foot is still standing after a nudge away from that side" {
   block = Design {
     outline: [corner(-400, -1000), corner(0, -1000), corner(360, 1000), corner(-40, 1000)],
