@@ -34,10 +34,19 @@ pub fn Motion.after(self, roll: Roll, seconds: F64) -> Motion {
 }
 
 fn Motion.tick(edit self, roll: Roll, seconds: F64) {
-  from = @interval()
+  (from, start) = (@interval(), @step)
+  highest = height_between(roll, @step) + @speed * @speed / (2.0 * gravity)
   @speed -= (gravity * roll.slope(from) / arm(roll, from) + drag * @speed) * seconds
   @step += @speed / arm(roll, from) * seconds / step_radians
   @speed *= kept_on_landing(roll, from, @interval())
+
+  // A tick keeps to its first slope even if it passes onto a steeper one, which would add energy.
+  spare = highest - height_between(roll, @step)
+  if spare < 0.0 {
+    self = Motion { step: start }
+  } else {
+    @speed = @speed.clamp(-speed_from_fall(spare), speed_from_fall(spare))
+  }
 }
 
 // The piece is between this step and the next. On a whole step, that depends on where it's heading.
