@@ -1,4 +1,4 @@
-import ./samples { box, corner, regular, slab, weight_at }
+import ./samples { box, corner, regular, slab, smooth, weight_at }
 
 fn flaw_in(drawn: Design) -> Flaw? {
   _ = Sculpture(drawn) catch flaw { return flaw }
@@ -38,6 +38,12 @@ test "an outline that couldn't be cut is refused" {
   expect flaw_in(Design { outline: box(0, 0, 500, 1301) }) == Flaw.off_plate
   bow_tie = Design { outline: [corner(0, 0), corner(500, 600), corner(500, 0), corner(0, 400)] }
   expect flaw_in(bow_tie) == Flaw.tangled
+}
+
+test "a sliver is refused if its curve is a figure of eight, though its polygon isn't" {
+  outline = [corner(199, 65), smooth(-176, -59), corner(-325, -107), corner(-242, -81)]
+  expect plane.is_simple(curve.flattened(outline))
+  expect flaw_in(Design { outline }) == Flaw.tangled
 }
 
 test "a hole's edge is held to the same rules as the outline" {
