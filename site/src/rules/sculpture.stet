@@ -1,6 +1,7 @@
 // A design that could be built. The page measures, rolls and exports nothing else.
 import ./curve
 import ./design { Design, Weight }
+import ./mass
 import ./plane { Edge, encloses }
 import ./steel { Steel, have_wall_between, wall }
 
@@ -29,6 +30,7 @@ pub table Flaw     | message: Str {
 pub type Sculpture { pub readonly design: Design, pub readonly steel: Steel }
   claim if Steel.from(@design) returns cut { @steel == cut }
   claim is_within_limits(@design) and can_be_cut(@steel) and are_hidden(@design.weights, @steel)
+  claim if mass.of_design(@design) returns body { body.gyration_squared() > 0.0 }
 
 // These say which designs are sound. Their limits are written out, so that they judge the constants
 // above as well.
