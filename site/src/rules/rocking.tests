@@ -1,4 +1,6 @@
+import random
 import ./design { Design }
+import ./plane { Point }
 import ./samples { box, corner, half_disc, mirrored, slab }
 import ./sculpture { Sculpture }
 import ./sketches { sketch }
@@ -126,6 +128,26 @@ test "a piece never gains energy as it moves" (seed: u16, offset: i8, speed: i8)
       expect highest_reach(roll, motion) <= before + 0.000000001
     }
   }
+}
+
+test "a sliver that's accepted at all can be nudged without its motion going wild" {
+  set_time_limit(120s)
+  var rng = random.new(1), tried = 0
+  for _ in 0..600 {
+    outline = List.filled_by(4, _ => {
+      x = rng.between(-700, 700)
+      curve.Knot { at: Point { x, y: x / 3 + rng.between(-1, 1) }, is_corner: rng.chance(0.7) }
+    })
+
+    roll = rolling.roll(Sculpture(Design { outline }) catch _ { continue })
+    tried += 1
+    for pose in roll.poses {
+      swung = Motion { step: F64(pose.step) }.nudged(roll, :right).after(roll, 0.1)
+      expect pose_under(roll, swung.step) == pose
+    }
+  }
+
+  expect tried >= 100
 }
 
 test "a block that all but overhangs its foot is still standing after a nudge away from that side" {

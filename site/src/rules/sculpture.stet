@@ -82,8 +82,12 @@ pub fn Sculpture.new(drawn: Design) -> Sculpture fails Flaw {
   claim if succeeds { result.design == drawn }
 
   // No sound design is refused.
-  claim if Steel.from(drawn) returns cut {
-    succeeds == (is_within_limits(drawn) and can_be_cut(cut) and are_hidden(drawn.weights, cut))
+  claim if Steel.from(drawn) returns cut and mass.of_design(drawn) returns body {
+    succeeds
+      == (is_within_limits(drawn)
+        and can_be_cut(cut)
+        and are_hidden(drawn.weights, cut)
+        and body.gyration_squared() > 0.0)
   }
 
   check_counts(drawn)
@@ -91,6 +95,10 @@ pub fn Sculpture.new(drawn: Design) -> Sculpture fails Flaw {
   check_edges(cut)
   if not drawn.weights.all(weight => cut.buries(weight)) { fail Flaw.weight_shows }
   if not are_separate(drawn.weights) { fail Flaw.weight_shows }
+
+  // A sliver's curve can cross itself where its polygon doesn't, and one loop then has negative
+  // mass.
+  if not (mass.of_design(drawn).gyration_squared() > 0.0) { fail Flaw.tangled }
   Sculpture { design: drawn, steel: cut }
 }
 
