@@ -1,5 +1,6 @@
+import json
 import test_tabs { css }
-import ./browsing { lean, open_with, saved_design }
+import ./browsing { lean, open_with, saved_design, text_of }
 import ./rules/design { Design }
 import ./rules/samples { slab, weight_at }
 
@@ -16,6 +17,16 @@ test "a chosen shape is still there after a reload" {
 test "a saved design that couldn't be built gives way to the tern" {
   tab = open_with(Design { ..slab(), weights: [weight_at(490, 0, 100)] })
   expect lean(tab) == "6.6° right"
+}
+
+test "the page says so, and keeps a copy of that design when the next one is saved" {
+  unsound = Design { ..slab(), weights: [weight_at(490, 0, 100)] }
+  tab = open_with(unsound)
+  notice = text_of(tab, "#unopened")
+  tab.click("Moon")
+  expect tab.stored(:local, "design.unread") == json.encode(unsound)
+  expect notice == "The saved design couldn’t be opened, so this is the tern."
+  expect text_of(tab, "#unopened") == ""
 }
 
 test "the page fits a phone" {
