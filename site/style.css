@@ -22,6 +22,8 @@ main { max-width: 92rem; margin: 0 auto; padding: 1rem clamp(0.6rem, 2vw, 1.75re
 .presets { display: flex; flex-wrap: wrap; --thumbnail: 2.6rem }
 .presets button { flex-direction: column; gap: 0.15rem; height: auto; padding: 0 0.6rem 0.3rem; font-size: 0.8rem }
 
+#unopened { margin: 0 0 0.9rem; color: var(--tip); font-weight: 600 }
+
 .bench { display: grid; grid-template-columns: minmax(0, 10fr) minmax(0, 12fr); gap: 1rem; align-items: start }
 .column { display: grid; grid-template-columns: minmax(0, 1fr); gap: 1rem }
 

@@ -21,6 +21,9 @@ view Page() {
       </hgroup>
       <Presets/>
     </header>
+    if studio.is_saved_unreadable {
+      <p id="unopened" role="alert">"The saved design couldn’t be opened, so this is the tern."</p>
+    }
     <div class="bench">
       <div class="column">
         <Workbench/>

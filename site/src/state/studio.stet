@@ -1,4 +1,5 @@
 // The piece that is being designed, and the changes that are made to it.
+import json
 import storage
 import extra/undo { History }
 import ../rules/design { Design }
@@ -15,7 +16,7 @@ data Drag { part: Part, from: Vector, before: Sculpture, base: Design }
 // Why the last change wasn't made. While it's being dragged, the design is kept to be shown.
 pub data Refusal { message: Text, wanted: Design? = none }
 
-live saved = storage.slot("design", Preset.tern.piece().design, on.outside_change: adopt_saved())
+live saved = storage.slot("design", Preset.tern.piece().design, from_text: sound_design, on.outside_change: adopt_saved())
 
 pub var piece = saved_piece()
 pub var selection: Part? = none
@@ -25,12 +26,18 @@ var history = History<Sculpture>.new(max_steps: 200)
 
 pub live roll = rolling.roll(@piece)
 pub live is_dragging = @drag is not none
+pub live is_saved_unreadable = @saved.is_unreadable
 pub live can_undo = @history.can_undo()
 pub live can_redo = @history.can_redo()
 
-// What's saved may have been edited by hand, so it's checked like any other design.
+// What's saved may have been edited by hand, so it's checked like any other design. The slot keeps
+// a copy of text that's refused here, before it saves over it.
+fn sound_design(text: Str) -> Design? {
+  (Sculpture(try json.try_decode<Design>(text)) catch _ { return none }).design
+}
+
 fn saved_piece() -> Sculpture {
-  Sculpture(@saved.value) catch _ { Preset.tern.piece() }
+  Sculpture(@saved.value) catch flaw { panic("the slot holds only sound designs: {flaw.message}") }
 }
 
 // Another tab has saved, and Undo mustn't erase its work.
