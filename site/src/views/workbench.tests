@@ -1,7 +1,7 @@
-import test_tabs
+import test_tabs { BrowserTab }
 import ../browsing { drop_on, open_with, point_to, press_on, saved_design, text_of }
 import ../rules/design { Design }
-import ../rules/samples { box, corner, slab, smooth }
+import ../rules/samples { box, corner, slab, smooth, weight_at }
 
 with test_tabs
 
@@ -51,4 +51,55 @@ test "Escape or Undo in the middle of a drag puts the shape back for good" {
   drop_on(tab, -800, 0)
   expect saved_design(tab) == slab()
   expect text_of(tab, ".summary dd").starts_with("1.00 × 2.00 m")
+}
+
+// Goes to a control by the Tab key alone, as someone without a mouse has to.
+fn tab_to(tab: BrowserTab, label: Str) {
+  for _ in 0..20 {
+    if tab.is_visible(label) and tab.is_focused(label) { return }
+    tab.press("tab")
+  }
+
+  panic("Tab never reaches {label}")
+}
+
+fn pierced() -> Design {
+  Design {
+    ..slab(),
+    holes: [box(0, 400, 200, 600), box(-300, 0, -100, 200)],
+    weights: [weight_at(0, -500, 100), weight_at(200, 0, 50)],
+  }
+}
+
+// Tabs from the tools above the board to each of these in turn.
+fn reach(labels: [Text]) -> BrowserTab {
+  tab = open_with(pierced())
+  tab.focus("Thickness")
+  for label in labels { tab_to(tab, label) }
+  tab
+}
+
+fn use_tool(tab: BrowserTab, label: Str) {
+  tab.press("enter")
+  tab_to(tab, label)
+  tab.press("enter")
+}
+
+test "keys alone enlarge a weight" {
+  tab = reach(["Weight 1"])
+  use_tool(tab, "Larger")
+  expect saved_design(tab).weights[0].radius == 110
+}
+
+test "keys alone reshape a hole" {
+  tab = reach(["Hole 1", "Hole point 2"])
+  tab.press("right")
+  expect saved_design(tab).holes[0][1] == corner(210, 400)
+}
+
+test "keys alone pull a new point out of an edge" {
+  tab = reach(["Point 1"])
+  use_tool(tab, "Add a point")
+  tab.press("down")
+  expect saved_design(tab).outline[1] == smooth(0, -1010)
 }
