@@ -103,3 +103,29 @@ test "keys alone pull a new point out of an edge" {
   tab.press("down")
   expect saved_design(tab).outline[1] == smooth(0, -1010)
 }
+
+test "whatever a click on a part and then on a tool does, the keys do too" {
+  set_time_limit(120s)
+  (labels, presses, tool): (List<Text>, List<(Int, Int)>, Text) = each(
+    (["Weight 1"], [(0, -500)], "Tungsten"),
+    (["Weight 2"], [(200, 0)], "Smaller"),
+    (["Hole 1"], [(100, 500)], "Larger"),
+    (["Hole 2"], [(-200, 100)], "Remove"),
+    (["Hole 1", "Hole point 3"], [(100, 500), (200, 600)], "Remove"),
+    (["Hole 2", "Hole point 1"], [(-200, 100), (-300, 0)], "Smooth"),
+    (["Hole 2", "Hole point 4"], [(-200, 100), (-300, 200)], "Add a point"),
+    (["Point 2"], [(500, -1000)], "Smooth"),
+  )
+  tab = reach(labels)
+  use_tool(tab, tool)
+  by_keys = saved_design(tab)
+  expect by_keys != pierced()
+  tab.click("Undo")
+  for (x, y) in presses {
+    press_on(tab, x, y)
+    tab.pointer_up()
+  }
+
+  tab.click(tool)
+  expect saved_design(tab) == by_keys
+}
