@@ -16,7 +16,7 @@ text { fill: #b4d2e5; font-size: 62px }
 .bud { stroke: #fff; stroke-width: 10; cursor: copy }
 
 .part { cursor: grab; outline: none }
-.part:hover > * { stroke: var(--gold); stroke-width: 14 }
+.part:is(:hover, :focus-visible) > * { stroke: var(--gold); stroke-width: 14 }
 .part[aria-pressed="true"] > * { stroke: var(--gold); stroke-width: 18 }
 .part[aria-pressed="true"] > .knot { fill: var(--gold) }
 

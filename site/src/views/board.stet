@@ -48,13 +48,12 @@ pub view Board() {
     <g transform="scale(1 -1)">
       <GroundLine/>
       <path class="steel" d={figures.plate_path(studio.piece.design)}/>
-      <Bodies/>
+      <Weights/>
       <Suggested/>
       <Refused/>
       <CenterMark at={studio.roll.center}/>
-      for i, ring in picking.open_rings(studio.selection) key i {
-        <Handles ring={ring}/>
-      }
+      <Holes/>
+      <Handles ring={:outline}/>
     </g>
   </svg>
 }
@@ -91,12 +90,18 @@ view GroundLine() {
   </g>
 }
 
-view Bodies() {
+// A hole's points come straight after it, since Tab would select any part in between and close
+// them.
+view Holes() {
   for i, hole in studio.piece.design.holes key i {
     <Selectable part={:hole(i)} label="Hole {i + 1}">
       <path class="hole" d={figures.ring_path(hole)}/>
     </Selectable>
+    if picking.open_rings(studio.selection).has(:hole(i)) { <Handles ring={:hole(i)}/> }
   }
+}
+
+view Weights() {
   for i, weight in studio.piece.design.weights key i {
     <Selectable part={:weight(i)} label="Weight {i + 1}">
       <circle
@@ -132,6 +137,12 @@ view Handles(ring: Ring) {
 
 // Tabbing to a part selects it. A press has already chosen its own, which may be another.
 view Selectable(part: Part, label: Str, children: view()) {
+  // Tab can't be the way to this part's tools, since it would select the parts in between.
+  fn go_to_tools() {
+    studio.select(part)
+    Window.focus("part-tools")
+  }
+
   <g
     class="part"
     role="button"
@@ -139,6 +150,8 @@ view Selectable(part: Part, label: Str, children: view()) {
     aria-label={label}
     aria-pressed={studio.selection == part}
     on.focus={if not studio.is_dragging { studio.select(part) }}
+    on.keydown.enter={go_to_tools()}
+    on.keydown.space.prevent={go_to_tools()}
   >
     children()
   </g>

@@ -19,7 +19,10 @@ pub view Inspector() {
     }
     <button class="small" on.click={commands.run(:remove)}>"Remove"</button>
   } else {
-    <span class="muted">"Drag a point, a hole or a weight. Pull a + to make a new point."</span>
+    <span class="muted">
+      "Drag a point, a hole or a weight. Pull a + to make a new point."
+      " With keys, Tab to a part, and press Enter for its tools."
+    </span>
   }
 }
 
@@ -31,6 +34,10 @@ view KnotTools(ring: Ring, index: Int) {
     )
   }
 
+  fn add_point() {
+    studio.change(editing.with_knot_after(studio.piece.design, ring, index), :knot(ring, index + 1))
+  }
+
   knot = editing.knots_of(studio.piece.design, ring).get(index) else return
 
   <b id="selected">"Point at {knot.at.x}, {knot.at.y} mm"</b>
@@ -40,6 +47,7 @@ view KnotTools(ring: Ring, index: Int) {
     </button>
     <button class="small" aria-pressed={knot.is_corner} on.click={set_corner(true)}>"Sharp"</button>
   </div>
+  <button class="small" on.click={add_point()}>"Add a point"</button>
 }
 
 view WeightTools(index: Int) {

@@ -38,7 +38,16 @@ pub view Workbench() {
       <Board/>
       if studio.refusal is some(refusal) { <p id="refusal" role="alert">{refusal.message}</p> }
     </div>
-    <div class="inspector"><Inspector/></div>
+    <div
+      id="part-tools"
+      class="inspector"
+      role="group"
+      aria-label="Tools for the selected part"
+      tabindex="-1"
+      on.keydown={commands.press_on_board(event)}
+    >
+      <Inspector/>
+    </div>
   </section>
 }
 
