@@ -1,5 +1,6 @@
 import random
 import ./plain
+import ./sketches { sketch }
 
 fn knot(x: plane.Coordinate, y: plane.Coordinate, is_corner: Bool = false) -> Knot {
   Knot { at: Point { x, y }, is_corner }
@@ -22,6 +23,42 @@ test "two corners are joined by a line, and a corner and a smooth knot by an arc
 }
 
 type Tenth = Int where -10 <= it <= 10
+
+// The center of the circle through three places.
+fn circumcenter(a: Vector, b: Vector, c: Vector) -> Vector {
+  (u, v) = (b - a, c - a)
+  offset = Vector { x: v.y * u.dot(u) - u.y * v.dot(v), y: u.x * v.dot(v) - v.x * u.dot(u) }
+  a + offset / (2.0 * u.cross(v))
+}
+
+test "any curve passes through its knots, and along the circle of each smooth one and its neighbors" (
+  seed: u16,
+) {
+  knots = sketch(seed).design.outline
+  closed = spans(knots)
+  for i, span in closed {
+    previous = closed[(i + knots.size - 1) % knots.size]
+    at = Vector.from(knots[i].at)
+    expect span.from == at and previous.to == at
+    if knots[i].is_corner { continue }
+
+    // It goes straight on through the knot, at a right angle to the circle's radius.
+    (arriving, leaving) = (at - previous.arrive, span.leave - at)
+    expect arriving.angle_to(leaving).is_near(0.0, 0.000001)
+    if (at - previous.from).cross(span.to - at) == 0.0 { continue }
+    radius = at - circumcenter(previous.from, at, span.to)
+    expect (radius.dot(leaving) / radius.length() / leaving.length()).is_near(0.0, 0.000001)
+  }
+}
+
+test "any curve is the same whichever way round its knots go" (seed: u16) {
+  knots = sketch(seed).design.outline
+  backward = spans(knots.reversed())
+  for i, span in spans(knots) {
+    twin = backward[(2 * knots.size - 2 - i) % knots.size]
+    expect (span.leave - twin.arrive).length() + (span.arrive - twin.leave).length() < 0.000001
+  }
+}
 
 test "no place on a curve is beyond its farthest" (places: [(Tenth, Tenth, Bool); 5], turn: u8) {
   closed = spans(places.map(((x, y, is_corner)) => knot(x * 100, y * 100, is_corner: is_corner)))
