@@ -8,11 +8,33 @@ that it can rest and what would tip it. It's written in Stet, whose pages are ex
     stet test           # runs the tests, some of them in Chromium
     stet prove          # proves the claims
 
+## Questions for the owner
+
+- **Should a push on the face count against a piece?** It does now, which turns every starting
+  shape red at 50 mm. If a guide or a wall will hold the plate upright, it shouldn't.
+- **Should pushing in time with the sway count?** It doesn't, since the answer depends on damping
+  that's set by eye. So a piece that passes a steady push may still be worked over.
+- **Should ballast be withheld if one adult could fell the result?** It's offered with a warning.
+  The search prefers the lightest pocket, which isn't always the steadiest.
+- **How shallow a dip is a pose?** Any dip is. A 2 m circle through four points is a hair out of
+  round, so it has eight poses, each under 0.3 mm deep. A least depth would call it a wheel.
+- **How thin may a neck be?** Any width is accepted, and under 4 mm the exported curve may cross
+  itself. A least width would refuse some saved designs.
+- **Should there be more than one saved design, or a file to keep?** Choosing a starting shape, in
+  any tab, replaces the only one, and Undo lasts until a reload. A browser that's killed can also
+  lose the last minute.
+- **Is 20 mm of wall a hard limit?** It's kept against a polygon, so it can be 18 mm on the curve.
+  Asking for 22 mm would refuse some saved designs too. On each face, a pocket's cover is only 5% of
+  the plate's thickness.
+
 ## Using it
 
 - **Shape it** on the drawing board. Drag a point, a hole or a weight, or pull a + to make a new
-  point. A selected hole shows its own points. Tab, the arrows and Delete work too, Escape cancels
-  a drag, and Ctrl+Z undoes. The design is saved in the browser.
+  point. A selected hole shows its own points. Escape cancels a drag, and Ctrl+Z undoes.
+- **With keys,** Tab selects each part, the arrows move it, and Delete removes it. Enter goes to its
+  tools, where Add a point does what a + does.
+- **It's saved** in the browser. If what's saved can't be opened, the page says so, and at the next
+  save keeps that text under the key `design.unread`.
 - **Rock it** in the park. Nudge it, or drag it or the chart and let go.
 - **Choose a lean.** The board shows ballast for it in gold, in up to four pockets.
 - **Download a model,** as an SVG at true size. Each weight becomes a steel rod, sized so that a
@@ -44,20 +66,24 @@ Besides burying its weights, a sound design keeps to the limits below, and no ed
 touches any but its two neighbors. Each hole starts inside the outline and outside the other holes,
 and there are 20 mm between each corner of one of those shapes and each edge of another. The test
 for crossing is proved to miss none. That it finds no false crossing, and that the test for 20 mm
-refuses nothing that's clear, are only tested.
+refuses nothing that's clear, are only tested. The curve itself can cross where two edges are within
+4 mm. That's refused only if it leaves the piece without a positive moment of inertia, which a
+sound design also needs.
 
 **A suggestion adds up to four weights of the chosen metal, and changes nothing else.** This is
 proved. That the wanted lean is then a listed pose is checked on every call. That the search finds
-ballast is only tested, and it can miss some that exists. It stops as soon as the pose is stable,
-however narrowly, so read the verdict after adding it.
+ballast is only tested, and it can miss some that exists. On a flat side, it goes on toward a center
+of mass that's a tenth of the way in, while it has pockets and room, which is only tested too.
 
-**The verdict is a warning if one adult could push the piece out of its most upright pose,** to the
-easier side, unless that's its only pose. This is proved of the pushes that were worked out. Finding
-that pose and working them out are only tested.
+**The verdict is a warning if one adult could push the piece out of its most upright pose,** to
+either side or onto its face. This is proved of the pushes that were worked out. Finding that pose
+and working them out are only tested. A suggestion gets its warning from the same proved rule, for
+the wanted lean. That the page shows it is only tested. A base that's flatter than a circle of about
+10 m radius is said not to sway.
 
 Mass, the time of a sway and the motion are only tested, mostly against figures worked out by hand
-for shapes such as a slab, a wedge and a half disc. So is that a nudge has too little energy to tip
-a resting piece either way, though one within a few tenths of a degree of tipping may still fall.
+for shapes such as a slab, a wedge and a half disc. So is that the motion never gains energy, that
+it's the same to the left as to the right, and that one nudge can't tip a resting piece.
 The exported file is only tested too. It's read back as a cutter would read it, and has to give the
 piece's shape and center of mass, on random pieces, in every sheet and at every scale.
 
@@ -69,9 +95,10 @@ It's for sketching, and a piece that people will touch still needs an engineer.
 
 - The plate is solid and rigid, and rolls without slipping on hard, level ground. There's no wind,
   and nothing checks the strength of a thin neck.
-- Pushes are slow and level, in the plate's plane, at 1.2 m or at the top of a lower piece. An adult
-  counts as 400 N and a child as 100 N. **Pushing in time with the sway takes much less,** and so
-  may pushing on the face. "Falls on its face at" is the sideways tilt that would fell it.
+- Pushes are slow and level, at 1.2 m or at the top of a lower piece. An adult counts as 400 N and a
+  child as 100 N. **Pushing in time with the sway takes much less.** The table's pushes are in the
+  plate's plane, and one on the face is often far lighter, though it's shown only if one adult could
+  give it. "Falls on its face at" is the sideways tilt that would fell it.
 - A pocket is 90% of the plate's thickness. How fast a sway dies away is set by eye.
 - A piece fits a plate of 3 × 2.6 m, with up to 6 holes, 8 weights, and 3 to 32 points to a curve,
   each at least 40 mm from the next.

@@ -96,8 +96,7 @@ pub fn Sculpture.new(drawn: Design) -> Sculpture fails Flaw {
   if not drawn.weights.all(weight => cut.buries(weight)) { fail Flaw.weight_shows }
   if not are_separate(drawn.weights) { fail Flaw.weight_shows }
 
-  // A sliver's curve can cross itself where its polygon doesn't, and one loop then has negative
-  // mass.
+  // A sliver's curve can cross itself where its polygon doesn't, giving one loop a negative mass.
   if not (mass.of_design(drawn).gyration_squared() > 0.0) { fail Flaw.tangled }
   Sculpture { design: drawn, steel: cut }
 }

@@ -30,7 +30,8 @@ pub fn press_anywhere(event: KeyEvent) {
   if @listener.press(event, always_keys) is some(chosen) { run(chosen) }
 }
 
-// These keys are heard only on the board and its tools, since the page's sliders use the arrows too.
+// These keys are heard only on the board and its tools, since the page's sliders use the arrows
+// too.
 pub fn press_on_board(event: KeyEvent) {
   if studio.selection is none { return }
   if @listener.press(event, selection_keys) is some(chosen) { run(chosen) }

@@ -16,7 +16,12 @@ data Drag { part: Part, from: Vector, before: Sculpture, base: Design }
 // Why the last change wasn't made. While it's being dragged, the design is kept to be shown.
 pub data Refusal { message: Text, wanted: Design? = none }
 
-live saved = storage.slot("design", Preset.tern.piece().design, from_text: sound_design, on.outside_change: adopt_saved())
+live saved = storage.slot(
+  "design",
+  Preset.tern.piece().design,
+  from_text: sound_design,
+  on.outside_change: adopt_saved(),
+)
 
 pub var piece = saved_piece()
 pub var selection: Part? = none

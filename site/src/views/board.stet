@@ -90,8 +90,7 @@ view GroundLine() {
   </g>
 }
 
-// A hole's points come straight after it, since Tab would select any part in between and close
-// them.
+// A hole's points come straight after it, since tabbing through another part would hide them.
 view Holes() {
   for i, hole in studio.piece.design.holes key i {
     <Selectable part={:hole(i)} label="Hole {i + 1}">
