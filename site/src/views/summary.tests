@@ -1,6 +1,7 @@
 import test_tabs { css }
 import ../browsing { open_with, text_of }
 import ../rules/design { Design }
+import ../rules/presets { Preset }
 import ../rules/samples { box, half_disc }
 
 test "a half disc's figures are the textbook's" with test_tabs {
@@ -21,4 +22,36 @@ test "a thicker plate weighs more, sways as before, and is harder to fell" with 
 test "a post that one person could tip is marked as poor" with test_tabs {
   tab = open_with(Design { outline: box(-100, -1000, 100, 1000) })
   expect tab.texts(css(".summary.poor strong")) == ["One person could tip it over."]
+}
+
+test "the tern's verdict gives the push on its face, and then the far harder one to its side"
+    with test_tabs {
+  tab = open_with(Design { ..Preset.tern.piece().design, thickness: 100 })
+  expect text_of(tab, ".good #verdict strong") == "It sways and comes back, leaning 6.6° right."
+  expect text_of(tab, "#verdict span")
+    == "It takes 741 N, about 2 adults, to push it onto its face,"
+      + " and 14,149 N, about 36 adults, to tip it 111.5° to the left."
+      + " These are steady pushes, and pushing in time with the sway takes less."
+}
+
+test "so does the seed's, though it has just one pose" with test_tabs {
+  tab = open_with(Design { ..Preset.seed.piece().design, thickness: 100 })
+  detail = text_of(tab, ".good #verdict span")
+  expect detail.starts_with(
+    "It takes 589 N, about 2 adults, to push it onto its face, and 3,795 N, about 10 adults, to tip"
+  )
+  expect detail.ends_with(
+    "These are steady pushes, and pushing in time with the sway takes less."
+      + " It has just one resting pose, so it rolls back from any other."
+  )
+}
+
+test "a thick post's verdict gives the push to its side first" with test_tabs {
+  tab = open_with(Design { outline: box(-150, -1000, 150, 1000), thickness: 400 })
+  expect text_of(tab, ".fair #verdict strong") == "It stands upright, but won’t sway."
+  detail = text_of(tab, "#verdict span")
+  expect detail.starts_with("It takes 2,297 N, about 6 adults, to tip it 8.5° to the ")
+  expect detail.contains(
+    ", and 3,080 N, about 8 adults, to push it onto its face. These are steady"
+  )
 }
