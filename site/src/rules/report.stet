@@ -20,12 +20,25 @@ pub fn pushers(newtons: F64) -> Text {
   (newtons / adult_push).ceil().to_int_clamped().with_noun("adult", "adults")
 }
 
+fn effort(newtons: F64) -> Text { "{quantity(newtons, "N")}, about {pushers(newtons)}" }
+
+spec fn lightest_push(roll: Roll, pose: Pose) -> F64 {
+  (side, face) = (tipping.easiest(roll, pose).newtons, tipping.face_newtons(roll, pose))
+  if side < face { side } else { face }
+}
+
 pub fn verdict(roll: Roll) -> Verdict {
   // Nobody is reassured about a piece that rests nowhere, or that one adult could push over.
   claim if result.tone != :poor {
     roll.home() is some(home)
       and not (tipping.easiest(roll, home).newtons <= 400.0)
       and not (tipping.face_newtons(roll, home) <= 400.0)
+  }
+
+  // Nor is anyone promised more than it takes. The first figure is that of the lightest push.
+  claim if result.tone != :poor {
+    roll.home() is some(home)
+      and result.detail.starts_with("It takes {effort(lightest_push(roll, home))},")
   }
 
   home = roll.home() else return poor(

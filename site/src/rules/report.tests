@@ -63,6 +63,28 @@ test "any standing piece gets a warning just if one adult could fell it, in any 
   if push > 450.0 { expect verdict(roll).tone != :poor }
 }
 
+// Each number that a text gives in newtons, in order.
+fn newtons_in(text: Str) -> List<F64> {
+  words = text.replace(",", "").words().list()
+  List
+    .filled_by(words.size - 1, i => i)
+    .filter(i => words[i + 1] is "N" | "N:")
+    .map(i => words[i].to_float() else panic("{words[i]} isn't a number"))
+}
+
+test "any verdict that isn't a warning gives two pushes, and first the lightest that would fell it" {
+  set_time_limit(120s)
+  piece = sketch(each(0..40))
+  roll = rolling.roll(piece)
+  (said, home) = (verdict(roll), roll.home() else panic("a sketch rests"))
+  if said.tone == :poor { return }
+  pushes = newtons_in(said.detail)
+  expect pushes.size == 2 and pushes[0] <= pushes[1]
+  lightest = plain.lightest_push(piece.design, F64(home.step) / 10.0 - 180.0)
+  expect (pushes[0] / lightest).is_near(1.0, 0.03)
+  expect said.detail.contains("steady pushes, and pushing in time with the sway takes less.")
+}
+
 test "the warning names the side that's easier" {
   wedge = Design { outline: [corner(0, 0), corner(900, 0), corner(0, 600)], thickness: 200 }
   expect verdict_on(wedge).detail
