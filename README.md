@@ -81,6 +81,11 @@ and working them out are only tested. A suggestion gets its warning from the sam
 the wanted lean. That the page shows it is only tested. A base that's flatter than a circle of about
 10 m radius is said not to sway.
 
+**Any other verdict gives the lightest steady push first.** It gives the easiest push to a side and
+the push on the face, in newtons and people. If they read the same, the face comes first. It's proved
+that the first figure is that of the lightest push that was worked out. The second figure, the way
+that each is said to go, and that the page shows them, are only tested.
+
 Mass, the time of a sway and the motion are only tested, mostly against figures worked out by hand
 for shapes such as a slab, a wedge and a half disc. So is that the motion never gains energy, that
 it's the same to the left as to the right, and that one nudge can't tip a resting piece.
@@ -97,8 +102,8 @@ It's for sketching, and a piece that people will touch still needs an engineer.
   and nothing checks the strength of a thin neck.
 - Pushes are slow and level, at 1.2 m or at the top of a lower piece. An adult counts as 400 N and a
   child as 100 N. **Pushing in time with the sway takes much less.** The table's pushes are in the
-  plate's plane, and one on the face is often far lighter, though it's shown only if one adult could
-  give it. "Falls on its face at" is the sideways tilt that would fell it.
+  plate's plane, and the one on the face, which the verdict gives, is often far lighter.
+  "Falls on its face at" is the sideways tilt that would fell it.
 - A pocket is 90% of the plate's thickness. How fast a sway dies away is set by eye.
 - A piece fits a plate of 3 × 2.6 m, with up to 6 holes, 8 weights, and 3 to 32 points to a curve,
   each at least 40 mm from the next.

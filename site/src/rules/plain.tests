@@ -104,8 +104,8 @@ pub fn height(ring: [Vector], center: Vector, degrees: F64) -> F64 {
 
 // The lightest level push, in newtons, that fells a piece from this lean: either by rolling it
 // until its center starts to drop, or by tilting it about the edge of its thickness.
-pub fn lightest_push(drawn: Design, degrees: F64) -> F64 {
-  (ring, body) = (traced(drawn.outline, count: 60), weighed(drawn))
+pub fn lightest_push(drawn: Design, degrees: F64, count: Size = 60) -> F64 {
+  (ring, body) = (traced(drawn.outline, count: count), weighed(drawn))
   hand = hand_height(ring, body.center, degrees)
   leverages = [-0.1, 0.1].map(turn => steepest_rise(ring, body.center, degrees, turn))
   least = min(min(leverages[0], leverages[1]), F64(drawn.thickness) / 2.0 / hand)

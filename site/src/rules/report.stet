@@ -57,17 +57,31 @@ pub fn verdict(roll: Roll) -> Verdict {
 
 fn standing_verdict(roll: Roll, home: Pose, stance: Str) -> Verdict {
   if warning(roll, home) is some(danger) { return danger }
+  detail = both_pushes(roll, home)
   if roll.poses.size == 1 {
-    detail = "It has just one resting pose, so it rolls back from any other."
-    return Verdict { tone: :good, headline: "It always comes back, {stance}.", detail }
+    return Verdict {
+      tone: :good,
+      headline: "It always comes back, {stance}.",
+      detail: "{detail} It has just one resting pose, so it rolls back from any other.",
+    }
   }
 
-  risk = tipping_risk(roll, home)
   if rocking.is_planted(roll.outline, home.step) {
-    return Verdict { tone: :fair, headline: "It stands {stance}, but won’t sway.", detail: risk }
+    return Verdict { tone: :fair, headline: "It stands {stance}, but won’t sway.", detail }
   }
 
-  Verdict { tone: :good, headline: "It sways and comes back, {stance}.", detail: risk }
+  Verdict { tone: :good, headline: "It sways and comes back, {stance}.", detail }
+}
+
+// The lighter push comes first. Two that read the same are a tie, and then the face does.
+fn both_pushes(roll: Roll, pose: Pose) -> Text {
+  (over, face_push) = (tipping.easiest(roll, pose), tipping.face_newtons(roll, pose))
+  side = "{effort(over.newtons)}, to tip it {over.degrees.to_fixed(1)}° to the {over.side.name}"
+  face = "{effort(face_push)}, to push it onto its face"
+  is_side_lighter = over.newtons < face_push and effort(over.newtons) != effort(face_push)
+  (first, second) = if is_side_lighter { (side, face) } else { (face, side) }
+  "It takes {first}, and {second}."
+    + " These are steady pushes, and pushing in time with the sway takes less."
 }
 
 // What to say of a pose that one adult could push the piece out of.

@@ -80,17 +80,32 @@ test "any verdict that isn't a warning gives two pushes, and first the lightest 
   if said.tone == :poor { return }
   pushes = newtons_in(said.detail)
   expect pushes.size == 2 and pushes[0] <= pushes[1]
-  lightest = plain.lightest_push(piece.design, F64(home.step) / 10.0 - 180.0)
+
+  // The model needs many places to be this close, and leaves out the first tenth of a degree.
+  lightest = plain.lightest_push(piece.design, F64(home.step) / 10.0 - 180.0, count: 1000)
   expect (pushes[0] / lightest).is_near(1.0, 0.03)
   expect said.detail.contains("steady pushes, and pushing in time with the sway takes less.")
 }
 
-test "the warning names the side that's easier" {
+test "the verdict and the warning name the side that's easier" {
   wedge = Design { outline: [corner(0, 0), corner(900, 0), corner(0, 600)], thickness: 200 }
-  expect verdict_on(wedge).detail
-    == "It tips if it’s rolled 56.3° to the left, which takes 2,078 N: about 6 adults."
-  expect verdict_on(mirrored(wedge)).detail
-    == "It tips if it’s rolled 56.3° to the right, which takes 2,078 N: about 6 adults."
+  small = Design { outline: [corner(0, 0), corner(300, 0), corner(0, 200)], thickness: 100 }
+  (side, drawn, light) = each(("left", wedge, small), ("right", mirrored(wedge), mirrored(small)))
+  expect verdict_on(drawn).detail
+    == "It takes 693 N, about 2 adults, to push it onto its face,"
+      + " and 2,078 N, about 6 adults, to tip it 56.3° to the {side}."
+      + " These are steady pushes, and pushing in time with the sway takes less."
+  expect verdict_on(light).detail
+    == "It tips if it’s rolled 56.3° to the {side}, which takes 115 N: about 1 adult."
+}
+
+test "the face comes first if the two pushes read the same, and not if the side reads less" {
+  // The first post's side is lighter by 0.2 N, and the second's by 3.6 N.
+  (tied, narrower) = (box(0, 0, 301, 1200), box(0, 0, 300, 1200))
+  expect verdict_on(Design { outline: tied, thickness: 300 }).detail
+    .starts_with("It takes 1,043 N, about 3 adults, to push it onto its face, and 1,043 N,")
+  expect verdict_on(Design { outline: narrower, thickness: 300 }).detail
+    .starts_with("It takes 1,036 N, about 3 adults, to tip it")
 }
 
 test "a piece that leans by 40° either way is standing, and one that leans by 50° isn't" {

@@ -10,8 +10,12 @@ test "a half disc's figures are the textbook's" with test_tabs {
 
   // It tips at 90° + atan(0.424), and its 12,096 N act on a lever of at most 0.424 m against 1.2 m.
   expect text_of(tab, "#verdict strong") == "It sways and comes back, upright."
-  expect text_of(tab, "#verdict span").starts_with("It tips if it’s rolled 113.0° to the ")
-  expect text_of(tab, "#verdict span").ends_with("which takes 4,278 N: about 11 adults.")
+  expect text_of(tab, "#verdict span")
+    .contains(", and 4,278 N, about 11 adults, to tip it 113.0° to the ")
+
+  // On its face, the lever is 50 mm against its top, which is 1 m up.
+  expect text_of(tab, "#verdict span")
+    .starts_with("It takes 605 N, about 2 adults, to push it onto")
 }
 
 test "a thicker plate weighs more, sways as before, and is harder to fell" with test_tabs {
