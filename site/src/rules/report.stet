@@ -104,6 +104,9 @@ pub fn warning(roll: Roll, pose: Pose) -> Verdict? {
 }
 
 pub fn warning_at(roll: Roll, step: Int) -> Verdict? {
+  // It's the pose at that step that's judged, however safe the most upright one is.
+  claim any pose in roll.poses { pose.step == step and result == warning(roll, pose) }
+
   warning(roll, roll.poses.first_where(pose => pose.step == step) else panic("it must rest there"))
 }
 

@@ -45,6 +45,15 @@ pub fn slanted_block(slant: Coordinate) -> Design {
   }
 }
 
+// It has a flat on each side of its keel, so it rests 5° to the left and also 10° to the right.
+pub fn keel_block() -> Design {
+  Design {
+    outline: [
+      corner(70, -500), corner(637, -400), corner(637, 500), corner(-640, 500), corner(-640, -438),
+    ],
+  }
+}
+
 // The design as it looks from behind.
 pub fn mirrored(take drawn: Design) -> Design {
   for edit knot in drawn.outline { knot.at.x = -knot.at.x }

@@ -4,7 +4,7 @@ import ../browsing { lean, open_with, saved_design, text_of }
 import ../rules/design { Design }
 import ../rules/plain
 import ../rules/plane { Point }
-import ../rules/samples { half_disc, slanted_block, weight_at }
+import ../rules/samples { half_disc, keel_block, slanted_block, weight_at }
 import ../rules/sketches { sketch }
 import ../rules/vector { Vector }
 
@@ -86,6 +86,16 @@ test "ballast that leaves a piece for a child to tip comes with a warning, which
   expect text_of(tab, "#advice").contains("gold. Take care at that lean. One person could tip it")
   tab.click("Add the ballast")
   expect text_of(tab, "#advice").contains("now. Take care at that lean. One person could tip it")
+}
+
+test "the warning is about the wanted lean, and not the most upright one" {
+  tab = open_with(keel_block())
+  tab.type("Wanted lean", "10")
+  expect text_of(tab, "#advice")
+    == "It rests at that lean now. Take care at that lean. One person could tip it over."
+      + " It tips if it’s rolled 1.8° to the left, which takes 207 N: about 1 adult."
+  tab.type("Wanted lean", "-5")
+  expect text_of(tab, "#advice") == "It rests at that lean now."
 }
 
 // The plain model's pushes are rough, so it can't judge those that are near an adult's 400 N.
