@@ -76,10 +76,11 @@ ballast is only tested, and it can miss some that exists. On a flat side, it goe
 of mass that's a tenth of the way in, while it has pockets and room, which is only tested too.
 
 **The verdict is a warning if one adult could push the piece out of its most upright pose,** to
-either side or onto its face. This is proved of the pushes that were worked out. Finding that pose
-and working them out are only tested. A suggestion gets its warning from the same proved rule, for
-the wanted lean. That the page shows it is only tested. A base that's flatter than a circle of about
-10 m radius is said not to sway.
+either side or onto its face. It's proved that no listed pose is nearer to upright, and the rest is
+proved of the pushes that were worked out. Working them out is only tested. A suggestion gets its
+warning from the same rule, which is proved to judge the pose that it's asked about. That the page
+asks about the wanted lean, and shows the answer, is only tested. A base that's flatter than a circle
+of about 10 m radius is said not to sway.
 
 **Any other verdict gives the lightest steady push first.** It gives the easiest push to a side and
 the push on the face, in newtons and people. If they read the same, the face comes first. It's proved

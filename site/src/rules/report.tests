@@ -2,7 +2,7 @@ import ./curve
 import ./design { Design }
 import ./plain
 import ./presets { Preset }
-import ./samples { box, corner, half_disc, mirrored, regular, slab, weight_at }
+import ./samples { box, corner, half_disc, keel_block, mirrored, regular, slab, weight_at }
 import ./sculpture { Sculpture }
 import ./sketches { sketch }
 
@@ -114,6 +114,16 @@ test "a piece that leans by 40° either way is standing, and one that leans by 5
   expect headline(leaning) == "It stands leaning 40.0° right, but won’t sway."
   expect headline(mirrored(leaning)) == "It stands leaning 40.0° left, but won’t sway."
   expect [fallen, mirrored(fallen)].all(drawn => headline(drawn) == "It won’t stand up.")
+}
+
+test "the verdict is about the pose that's nearest to upright, on whichever side that is" {
+  (drawn, lean, side) =
+    each((keel_block(), "left", "right"), (mirrored(keel_block()), "right", "left"))
+  expect headline(drawn) == "It stands leaning 5.0° {lean}, but won’t sway."
+  expect verdict_on(drawn).detail.starts_with(
+    "It takes 1,016 N, about 3 adults, to push it onto its face,"
+      + " and 1,605 N, about 5 adults, to tip it 13.2° to the {side}."
+  )
 }
 
 test "the shortest flat that can be drawn stops a rocker from swaying" {

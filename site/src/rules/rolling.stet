@@ -81,4 +81,11 @@ pub fn Roll.travel(self, step: F64) -> F64 {
 fn total(heights: [Height]) -> F64 { math.sum_of(heights, height => F64(height)) }
 
 // The resting pose that is nearest to upright.
-pub fn Roll.home(self) -> Pose? { @poses.min_by(pose => (pose.step - upright).abs()) }
+pub fn Roll.home(self) -> Pose? {
+  claim (result is none) == @poses.is_empty()
+  claim if result is some(home) {
+    @poses.has(home) and every pose in @poses { (home.step - 1800).abs() <= (pose.step - 1800).abs() }
+  }
+
+  @poses.min_by(pose => (pose.step - upright).abs())
+}
