@@ -4,6 +4,7 @@ import ../browsing { lean, open_with, saved_design, text_of }
 import ../rules/design { Design }
 import ../rules/plain
 import ../rules/plane { Point }
+import ../rules/presets { Preset }
 import ../rules/samples { half_disc, keel_block, slanted_block, weight_at }
 import ../rules/sketches { sketch }
 import ../rules/vector { Vector }
@@ -121,4 +122,20 @@ test "a piece that has no room for more weights is told so, and its shape isn't 
   tab.type("Wanted lean", "7")
   expect text_of(tab, "#advice")
     == "No ballast was found for that lean. It can hold 8 weights and has {weights.size}, so try removing some."
+}
+
+fn sloop_with_weights(count: Size) -> Design {
+  weights = [0, -100, 100, -200, 200][..count].map(x => weight_at(x, -600, 20))
+  Design { ..Preset.sloop.piece().design, weights }
+}
+
+test "a sloop with five small weights is told to try tungsten, which works" {
+  tab = open_with(sloop_with_weights(5))
+  tab.click("With lead")
+  tab.type("Wanted lean", "10")
+  expect text_of(tab, "#advice")
+    == "No ballast was found for that lean. Try tungsten, or a hole on the other side."
+      + " It can hold 8 weights and has 5, so removing some may also help."
+  tab.click("With tungsten")
+  expect tab.is_visible("Add the ballast")
 }
