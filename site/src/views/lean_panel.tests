@@ -5,7 +5,7 @@ import ../rules/design { Design }
 import ../rules/plain
 import ../rules/plane { Point }
 import ../rules/presets { Preset }
-import ../rules/samples { half_disc, keel_block, slanted_block, weight_at }
+import ../rules/samples { half_disc, keel_block, slab, slanted_block, weight_at }
 import ../rules/sketches { sketch }
 import ../rules/vector { Vector }
 
@@ -138,4 +138,25 @@ test "a sloop with five small weights is told to try tungsten, which works" {
       + " It can hold 8 weights and has 5, so removing some may also help."
   tab.click("With tungsten")
   expect tab.is_visible("Add the ballast")
+}
+
+test "a failed search gives the usual remedy unless the piece is full, and the limit from five weights on" {
+  set_time_limit(120s)
+
+  // No ballast can stand a slab on its corner, however many pockets are left.
+  tab = open_with(Design { ..slab(), weights: List.filled_by(8, i => weight_at(0, -100 * i, 20)) })
+  tab.type("Wanted lean", "20")
+  for held in reverse 0..=8 {
+    for (choice, remedy) in [
+      ("With lead", "Try tungsten"), ("With tungsten", "Try a rounder base"),
+    ] {
+      tab.click(choice)
+      said = text_of(tab, "#advice")
+      expect said.starts_with("No ballast was found for that lean.")
+      expect said.contains(remedy) == (held < 8)
+      expect said.contains("It can hold 8 weights and has {held},") == (held >= 5)
+    }
+
+    if held > 0 { tab.press_in("Weight {held}", "delete") }
+  }
 }
