@@ -36,7 +36,9 @@ that it can rest and what would tip it. It's written in Stet, whose pages are ex
 - **It's saved** in the browser. If what's saved can't be opened, the page says so, and at the next
   save keeps that text under the key `design.unread`.
 - **Rock it** in the park. Nudge it, or drag it or the chart and let go.
-- **Choose a lean.** The board shows ballast for it in gold, in up to four pockets.
+- **Choose a lean.** The board shows ballast for it in gold, in up to four pockets. If none is
+  found, the page says what to try. From five weights on it also names the limit of eight, and at
+  eight it names only that.
 - **Download a model,** as an SVG at true size. Each weight becomes a steel rod, sized so that a
   plywood, acrylic or aluminum model has its center of mass in the same place.
 

@@ -62,13 +62,14 @@ fn answer() -> Text {
 }
 
 fn remedy() -> Text {
-  if ballast.is_short_of_pockets(studio.piece) {
-    held = studio.piece.design.weights.size
-    return "It can hold {most_weights} weights and has {held}, so try removing some."
-  }
+  held = studio.piece.design.weights.size
+  limit = "It can hold {most_weights} weights and has {held}"
+  if held == most_weights { return "{limit}, so try removing some." }
 
   other = if advice.metal == :lead { "tungsten" } else { "a rounder base" }
-  "Try {other}, or a hole on the other side."
+  usual = "Try {other}, or a hole on the other side."
+  if not ballast.is_short_of_pockets(studio.piece) { return usual }
+  "{usual} {limit}, so removing some may also help."
 }
 
 fn describe(added: [Weight]) -> Text {

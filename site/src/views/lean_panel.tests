@@ -116,12 +116,12 @@ test "on any piece, a suggestion has a warning just if one adult could then fell
 }
 
 test "a piece that has no room for more weights is told so, and its shape isn't blamed" {
-  weights = List.filled_by(each(7, 8), i => weight_at(0, -100 - 100 * i, 20))
+  weights = List.filled_by(8, i => weight_at(0, -100 - 100 * i, 20))
   tab = open_with(Design { ..half_disc(), weights })
   tab.click("With lead")
   tab.type("Wanted lean", "7")
   expect text_of(tab, "#advice")
-    == "No ballast was found for that lean. It can hold 8 weights and has {weights.size}, so try removing some."
+    == "No ballast was found for that lean. It can hold 8 weights and has 8, so try removing some."
 }
 
 fn sloop_with_weights(count: Size) -> Design {
