@@ -53,6 +53,8 @@ pub fn suggest(piece: Sculpture, step: Int, metal: Metal) -> Plan? {
 
 // Whether the weights that a piece already has leave a plan fewer pockets than usual.
 pub fn is_short_of_pockets(piece: Sculpture) -> Bool {
+  claim result == (piece.design.weights.size >= 5)
+
   piece.design.weights.size + most_pockets > most_weights
 }
 

@@ -140,6 +140,14 @@ test "a sloop with five small weights is told to try tungsten, which works" {
   expect tab.is_visible("Add the ballast")
 }
 
+test "with four, it isn't told of the limit" {
+  tab = open_with(sloop_with_weights(4))
+  tab.click("With lead")
+  tab.type("Wanted lean", "10")
+  expect text_of(tab, "#advice")
+    == "No ballast was found for that lean. Try tungsten, or a hole on the other side."
+}
+
 test "a failed search gives the usual remedy unless the piece is full, and the limit from five weights on" {
   set_time_limit(120s)
 
