@@ -1,6 +1,7 @@
 import test_tabs { css, wait }
 import ../browsing { lean, open_with, text_of }
 import ../rules/design { Design }
+import ../rules/presets { Preset }
 import ../rules/samples { corner, regular, slab }
 
 with test_tabs
@@ -49,4 +50,11 @@ test "a shape with 32 sides has all its poses on one page, numbered, in an order
     tab.double_click(css(".poses thead th", text: heading))
     expect text_of(tab, ".pose b") == listed
   }
+}
+
+// Only `screen` tells a no-break space from a plain one.
+test "a line can't end between the tern's 818 and its mm" {
+  tab = open_with(Preset.tern.piece().design)
+  tab.resize(1280, 800)
+  expect tab.screen().contains("center at 818\u{a0}mm")
 }
