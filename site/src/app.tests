@@ -1,6 +1,6 @@
 import json
-import test_tabs { css }
-import ./browsing { lean, open_with, saved_design, text_of }
+import test_tabs { BrowserTab, css }
+import ./browsing { lean, open_with, point_to, press_on, saved_design, text_of }
 import ./rules/design { Design }
 import ./rules/samples { slab, weight_at }
 
@@ -33,6 +33,39 @@ test "the page fits a phone" {
   tab = open_with(Preset.tern.piece().design)
   tab.resize(360, 740)
   expect not tab.overflows_horizontally(css("html"))
+}
+
+const units = ["mm", "m", "kg", "N", "J", "s", "adult", "adults", "pocket", "pockets", "weights"]
+
+// Each number on the page that has only a plain space before its unit, where a line could end.
+fn loose_figures(tab: BrowserTab) -> List<Text> {
+  var loose = List<Text>()
+  words = tab.screen().replace("\n", " ").split(' ').list()
+  for i in 1..words.size {
+    (number, word) = (words[i - 1], words[i])
+    unit = word[..word.bytes.find_where(c => c is not 'a'..='z' | 'J' | 'N') else word.size]
+    if number.bytes.last()?.is_digit() == true and units.has(unit) { loose.push("{number} {unit}") }
+  }
+
+  loose
+}
+
+test "no number on the page can be parted from its unit, whatever the width" {
+  set_time_limit(120s)
+  tab = open_with(Design { ..slab(), weights: List.filled_by(5, i => weight_at(0, -100 * i, 20)) })
+  tab.type("Wanted lean", "20")
+  press_on(tab, 0, 0)
+  point_to(tab, 490, 0)
+  expect tab.is_visible(css("#refusal")) and loose_figures(tab) == []
+  tab.pointer_up()
+  tab.type("Wanted lean", "3")
+  for preset in Preset.all {
+    tab.click(preset.label)
+    tab.focus("Point 1")
+    expect loose_figures(tab) == []
+    tab.type("Thickness", "50 mm thick")
+    expect loose_figures(tab) == []
+  }
 }
 
 test "the page survives being used at random" {
