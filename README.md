@@ -95,6 +95,8 @@ it's the same to the left as to the right, and that one nudge can't tip a restin
 The exported file is only tested too. It's read back as a cutter would read it, and has to give the
 piece's shape and center of mass, on random pieces, in every sheet and at every scale.
 
+**A number stays on the same line as its unit,** by a no-break space. This is only tested.
+
 The proofs are about calls that return, and don't rule out a panic.
 
 ## What it assumes

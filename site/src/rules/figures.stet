@@ -10,6 +10,17 @@ pub fn quantity(number: F64, unit: Str) -> Text {
   if number < 9.95 { "{number.to_fixed(1)} {unit}" } else { "{whole(number)} {unit}" }
 }
 
+// Ties each number to the word after it with a no-break space, so that it stays with its unit.
+pub fn unbroken(text: Str) -> Text {
+  var tied = ""
+  for letter in text.chars {
+    is_after_digit = tied.bytes.last()?.is_digit() == true
+    tied.push_char(if letter == ' ' and is_after_digit { '\u{a0}' } else { letter })
+  }
+
+  tied
+}
+
 // Degrees count clockwise from upright, and may go on past a full turn.
 pub fn lean(degrees: F64) -> Text {
   tenths = ((degrees * 10.0).round().to_int_clamped() + 1800).floor_mod(3600) - 1800
@@ -39,3 +50,5 @@ expect [0.04, -7.26, 180.0, 350.0, -725.0].map(lean)
   == ["upright", "7.3° left", "upside down", "10.0° left", "5.0° left"]
 
 expect [0.42, 9.96, 1234.5].map(n => quantity(n, "J")) == ["0.4 J", "10 J", "1,235 J"]
+
+expect unbroken("8.5° by 6 adults, or 2,297 N") == "8.5° by 6\u{a0}adults, or 2,297\u{a0}N"

@@ -84,7 +84,8 @@ fn total(heights: [Height]) -> F64 { math.sum_of(heights, height => F64(height))
 pub fn Roll.home(self) -> Pose? {
   claim (result is none) == @poses.is_empty()
   claim if result is some(home) {
-    @poses.has(home) and every pose in @poses { (home.step - 1800).abs() <= (pose.step - 1800).abs() }
+    @poses.has(home)
+      and every pose in @poses { (home.step - 1800).abs() <= (pose.step - 1800).abs() }
   }
 
   @poses.min_by(pose => (pose.step - upright).abs())

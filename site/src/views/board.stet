@@ -72,7 +72,7 @@ view Paper() {
     height={2 * half_height}
   />
   <path class="rule" d="M 900 -1230 v 30 h 500 v -30"/>
-  <text x="1150" y="-1125" text-anchor="middle">"0.5 m"</text>
+  <text x="1150" y="-1125" text-anchor="middle">"0.5\u{a0}m"</text>
 }
 
 // Where the ground lies when the piece is in its most upright pose.

@@ -85,9 +85,9 @@ view Landscape() {
     .map(step => "{across(F64(step))},{down(studio.roll.heights[step % steps])}")
     .join(" ")
 
-  <span class="level" style.top="{down(@lowest)}%">"{figures.whole(@lowest)} mm"</span>
+  <span class="level" style.top="{down(@lowest)}%">"{figures.whole(@lowest)}\u{a0}mm"</span>
   if @highest - @lowest >= 1.0 {
-    <span class="level" style.top="{down(@highest)}%">"{figures.whole(@highest)} mm"</span>
+    <span class="level" style.top="{down(@highest)}%">"{figures.whole(@highest)}\u{a0}mm"</span>
   }
   <svg viewBox="0 0 100 100" preserveAspectRatio="none" aria-hidden="true">
     <path class="grid" d="M 0 14 H 100 M 0 86 H 100 M 25 0 V 100 M 50 0 V 100 M 75 0 V 100"/>

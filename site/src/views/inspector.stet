@@ -1,7 +1,7 @@
 // What can be done to the selected part.
 import ../rules/design { Metal }
 import ../rules/editing { Ring }
-import ../rules/figures { quantity }
+import ../rules/figures { quantity, unbroken }
 import ../rules/mass
 import ../state/commands
 import ../state/studio
@@ -40,7 +40,7 @@ view KnotTools(ring: Ring, index: Int) {
 
   knot = editing.knots_of(studio.piece.design, ring).get(index) else return
 
-  <b id="selected">"Point at {knot.at.x}, {knot.at.y} mm"</b>
+  <b id="selected">{unbroken("Point at {knot.at.x}, {knot.at.y} mm")}</b>
   <div class="segmented" role="group" aria-label="Kind of point">
     <button class="small" aria-pressed={not knot.is_corner} on.click={set_corner(false)}>
       "Smooth"
@@ -58,7 +58,7 @@ view WeightTools(index: Int) {
   weight = studio.piece.design.weights.get(index) else return
   kilograms = mass.filling_kilograms(weight, studio.piece.design.thickness)
 
-  <b id="selected">"{quantity(kilograms, "kg")}, {2 * weight.radius} mm across"</b>
+  <b id="selected">{unbroken("{quantity(kilograms, "kg")}, {2 * weight.radius} mm across")}</b>
   <div class="segmented" role="group" aria-label="Metal">
     for metal in Metal.all {
       <button class="small" aria-pressed={weight.metal == metal} on.click={set_metal(metal)}>

@@ -1,7 +1,7 @@
 // Asks for a lean, and offers the ballast for it.
 import ../rules/ballast
 import ../rules/design { Metal, Weight }
-import ../rules/figures { quantity }
+import ../rules/figures { quantity, unbroken }
 import ../rules/mass
 import ../rules/rolling
 import ../rules/sculpture { most_weights }
@@ -38,7 +38,7 @@ pub view LeanPanel() {
       <b>{figures.lean(F64(advice.lean))}</b>
     </div>
     <div class="answer" tabindex="-1">
-      <p id="advice" role="status">{answer()}</p>
+      <p id="advice" role="status">{unbroken(answer())}</p>
       if not advice.is_wanted {
         <button on.click={advice.ask(advice.lean, advice.metal)}>"Suggest ballast"</button>
       } else if advice.plan is some(plan) and not plan.added.is_empty() {

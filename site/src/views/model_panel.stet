@@ -29,6 +29,6 @@ pub view ModelPanel() {
       </select>
       <button on.click={download()}><Icon name={icons.download}/>"Download the SVG"</button>
     </div>
-    <p id="instructions">{@chosen.instructions(studio.piece.design)}</p>
+    <p id="instructions">{figures.unbroken(@chosen.instructions(studio.piece.design))}</p>
   </section>
 }

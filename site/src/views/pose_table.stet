@@ -1,7 +1,7 @@
 // Every resting pose, in rolling order, with what it takes to tip it each way.
 import fields
 import extra/data_table
-import ../rules/figures { quantity }
+import ../rules/figures { quantity, unbroken }
 import ../rules/poses { Pose, Side }
 import ../rules/report
 import ../rules/rolling
@@ -55,18 +55,17 @@ view PoseCell(pose: Pose, number: Int) {
     <Thumbnail drawn={studio.piece.design} step={pose.step}/>
     <span class="lines">
       <b>{figures.lean(rolling.lean_at(F64(pose.step)))}</b>
-      <small>"center at {figures.whole(studio.roll.heights[pose.step])} mm"</small>
+      <small>{unbroken("center at {figures.whole(studio.roll.heights[pose.step])} mm")}</small>
     </span>
   </button>
 }
 
 view TipCell(pose: Pose, side: Side) {
   live tip = tipping.tip(studio.roll, pose, side)
+  live work = "{quantity(@tip.joules, "J")} · lifts {quantity(@tip.lift, "mm")}"
 
   <span class="lines tip-{side.name}">
-    <b>"{@tip.degrees.to_fixed(1)}°, by {report.pushers(@tip.newtons)}"</b>
-    <small>
-      "{quantity(@tip.newtons, "N")} · {quantity(@tip.joules, "J")} · lifts {quantity(@tip.lift, "mm")}"
-    </small>
+    <b>{unbroken("{@tip.degrees.to_fixed(1)}°, by {report.pushers(@tip.newtons)}")}</b>
+    <small>{unbroken("{quantity(@tip.newtons, "N")} · {@work}")}</small>
   </span>
 }

@@ -1,6 +1,6 @@
 // The verdict on the piece, and its main figures.
 import ../rules/curve
-import ../rules/figures { quantity }
+import ../rules/figures { quantity, unbroken }
 import ../rules/poses { Pose }
 import ../rules/report
 import ../rules/rocking
@@ -12,7 +12,7 @@ pub view Summary() {
   live meters = curve.bounds(studio.roll.outline).size() / 1000.0
 
   <section class="panel summary {@verdict.tone.name}" aria-label="How it behaves">
-    <p id="verdict"><strong>{@verdict.headline}</strong><span>{@verdict.detail}</span></p>
+    <p id="verdict"><strong>{@verdict.headline}</strong><span>{unbroken(@verdict.detail)}</span></p>
     <dl>
       <Figure name="Size" text="{@meters.x.to_fixed(2)} × {@meters.y.to_fixed(2)} m"/>
       <Figure name="Mass" text={quantity(studio.roll.kilograms, "kg")}/>
@@ -30,5 +30,5 @@ view HomeFigures(home: Pose) {
 }
 
 view Figure(name: Str, text: Str) {
-  <div><dt>{name}</dt><dd>{text}</dd></div>
+  <div><dt>{name}</dt><dd>{unbroken(text)}</dd></div>
 }

@@ -1,6 +1,7 @@
 // The drawing board, with the tools above and below it.
 import icons { Icon }
 import ../rules/design { Design, Thickness }
+import ../rules/figures { unbroken }
 import ../state/commands
 import ../state/studio
 import ./board { Board }
@@ -36,7 +37,9 @@ pub view Workbench() {
     </header>
     <div class="sheet" on.keydown={commands.press_on_board(event)}>
       <Board/>
-      if studio.refusal is some(refusal) { <p id="refusal" role="alert">{refusal.message}</p> }
+      if studio.refusal is some(refusal) {
+        <p id="refusal" role="alert">{unbroken(refusal.message)}</p>
+      }
     </div>
     <div
       id="part-tools"
