@@ -35,6 +35,9 @@ that it can rest and what would tip it. It's written in Stet, whose pages are ex
   tools, where Add a point does what a + does.
 - **It's saved** in the browser. If what's saved can't be opened, the page says so, and at the next
   save keeps that text under the key `design.unread`.
+- **Start again** from a shape, and the design that it replaces is kept as "My last design", unless
+  that was an unchanged starting shape. Only the latest is kept. Choosing it swaps it with a design of
+  your own, and Undo puts both back as they were.
 - **Rock it** in the park. Nudge it, or drag it or the chart and let go.
 - **Choose a lean.** The board shows ballast for it in gold, in up to four pockets. If none is
   found, the page says what to try. From five weights on it also names the limit of eight, and at
@@ -88,6 +91,12 @@ of about 10 m radius is said not to sway.
 the push on the face, in newtons and people. If they read the same, the face comes first. It's proved
 that the first figure is that of the lightest push that was worked out. The second figure, the way
 that each is said to go, and that the page shows them, are only tested.
+
+**Choosing a shape never loses the design that was on the board.** It's proved that the design is
+then kept, unless it's still on the board or is an unchanged starting shape, and that neither of
+those pushes out the kept one. That the page's buttons go by this rule, and that the browser has the
+kept design after a reload, are only tested. If there's no room to store it, the page says so, and
+doesn't save over it.
 
 Mass, the time of a sway and the motion are only tested, mostly against figures worked out by hand
 for shapes such as a slab, a wedge and a half disc. So is that the motion never gains energy, that

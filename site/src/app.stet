@@ -1,4 +1,5 @@
 import widgets/tooltips
+import ./rules/design { Design }
 import ./rules/presets { Preset }
 import ./state/commands
 import ./state/studio
@@ -44,16 +45,27 @@ view Page() {
 view Presets() {
   <div class="presets" role="group" aria-label="Start from a shape">
     for preset in Preset.all {
-      <button
-        class="ghost"
-        on.click={
-          studio.start_from(preset)
-          sway.stand_up()
-        }
-      >
-        <Thumbnail drawn={preset.piece().design}/>
-        {preset.label}
-      </button>
+      <Shape
+        drawn={preset.design()}
+        label={preset.label}
+        on.choose={studio.start_from(preset.piece())}
+      />
+    }
+    if studio.kept is some(kept) {
+      <Shape drawn={kept} label="My last design" on.choose={studio.start_from_kept()}/>
     }
   </div>
+}
+
+view Shape(drawn: Design, label: Str, on.choose) {
+  <button
+    class="ghost"
+    on.click={
+      on.choose()
+      sway.stand_up()
+    }
+  >
+    <Thumbnail drawn={drawn}/>
+    {label}
+  </button>
 }

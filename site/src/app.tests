@@ -1,7 +1,6 @@
 import json
 import test_tabs { BrowserTab, css }
 import ./browsing { lean, open_with, point_to, press_on, saved_design, text_of }
-import ./rules/design { Design }
 import ./rules/samples { slab, weight_at }
 
 with test_tabs

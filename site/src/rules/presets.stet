@@ -13,16 +13,18 @@ pub table Preset | label: Str {
   boulder        | "Boulder"
 }
 
-pub fn Preset.piece(self) -> Sculpture {
-  drawn = match self {
+pub fn Preset.design(self) -> Design {
+  match self {
     :tern => tern()
     :seed => seed()
     :sloop => sloop()
     :moon => moon()
     :boulder => boulder()
   }
+}
 
-  Sculpture(drawn) catch flaw { panic("a preset must be sound: {flaw.message}") }
+pub fn Preset.piece(self) -> Sculpture {
+  Sculpture(@design()) catch flaw { panic("a preset must be sound: {flaw.message}") }
 }
 
 fn tern() -> Design {

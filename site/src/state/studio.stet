@@ -3,6 +3,7 @@ import json
 import storage
 import extra/undo { History }
 import ../rules/design { Design }
+import ../rules/desk { Desk }
 import ../rules/editing { Part }
 import ../rules/picking { Target }
 import ../rules/presets { Preset }
@@ -23,12 +24,23 @@ live saved = storage.slot(
   on.outside_change: adopt_saved(),
 )
 
-pub var piece = saved_piece()
+live saved_kept = storage.slot<Design?>(
+  "last-design",
+  none,
+  from_text: sound_kept_design,
+  on.outside_change: adopt_saved(),
+)
+
+var desk = saved_desk()
 pub var selection: Part? = none
 pub var refusal: Refusal? = none
 var drag: Drag? = none
-var history = History<Sculpture>.new(max_steps: 200)
 
+// A step has the kept design too, or undoing a swap would leave one of the two nowhere.
+var history = History<Desk>.new(max_steps: 200)
+
+pub live piece = @desk.piece
+pub live kept = @desk.kept
 pub live roll = rolling.roll(@piece)
 pub live is_dragging = @drag is not none
 pub live is_saved_unreadable = @saved.is_unreadable
@@ -41,18 +53,42 @@ fn sound_design(text: Str) -> Design? {
   (Sculpture(try json.try_decode<Design>(text)) catch _ { return none }).design
 }
 
-fn saved_piece() -> Sculpture {
-  Sculpture(@saved.value) catch flaw { panic("the slot holds only sound designs: {flaw.message}") }
+// The slot holds null once Undo has gone back to before anything was kept.
+fn sound_kept_design(text: Str) -> Design?? {
+  if text == "null" { some(none) } else { some(some(try sound_design(text))) }
+}
+
+fn saved_piece(drawn: Design) -> Sculpture {
+  Sculpture(drawn) catch flaw { panic("the slots hold only sound designs: {flaw.message}") }
+}
+
+fn saved_desk() -> Desk {
+  Desk { piece: saved_piece(@saved.value), kept: @saved_kept.value }
+}
+
+// If there's no room to keep a replaced design, it isn't saved over.
+fn save() {
+  if @saved_kept.value != @kept or @saved_kept.has_failed { @saved_kept.set(@kept) }
+  if not @saved_kept.has_failed { @saved.set(@piece.design) }
 }
 
 // Another tab has saved, and Undo mustn't erase its work.
 fn adopt_saved() {
   select(none)
   @history.clear()
-  @piece = saved_piece()
+  @desk = saved_desk()
 }
 
-pub fn start_from(preset: Preset) { change(preset.piece().design, none) }
+// Puts another piece on the board as one step that can be undone, and keeps the one that was there.
+pub fn start_from(incoming: Sculpture) {
+  end_drag()
+  before = @desk
+  @desk.replace_piece(incoming)
+  @selection = none
+  record(before)
+}
+
+pub fn start_from_kept() { start_from(saved_piece(@kept else return)) }
 
 pub fn select(part: Part?) {
   cancel_drag()
@@ -63,30 +99,30 @@ pub fn select(part: Part?) {
 pub fn change(wanted: Design, selected: Part?) {
   end_drag()
   built = Sculpture(wanted) catch flaw { return refuse(flaw.message) }
-  before = @piece
-  @piece = built
+  before = @desk
+  @desk.piece = built
   @selection = selected
   record(before)
 }
 
 pub fn refuse(message: Str) { @refusal = Refusal { message } }
 
-fn record(before: Sculpture) {
-  if before.design == @piece.design { return }
+fn record(before: Desk) {
+  if before.piece.design == @piece.design { return }
   @history.record(before)
-  @saved.set(@piece.design)
+  save()
 }
 
 pub fn undo() {
   end_drag()
   @selection = none
-  if @history.undo(edit @piece) { @saved.set(@piece.design) }
+  if @history.undo(edit @desk) { save() }
 }
 
 pub fn redo() {
   end_drag()
   @selection = none
-  if @history.redo(edit @piece) { @saved.set(@piece.design) }
+  if @history.redo(edit @desk) { save() }
 }
 
 pub fn begin_drag(target: Target, from: Vector) {
@@ -97,7 +133,7 @@ pub fn begin_drag(target: Target, from: Vector) {
     :bud(ring, i) => (Part.knot(ring, i + 1), editing.with_knot_after(before.design, ring, i))
   }
 
-  @piece = Sculpture(base) catch flaw { return refuse(flaw.message) }
+  @desk.piece = Sculpture(base) catch flaw { return refuse(flaw.message) }
   @selection = part
   @drag = Drag { part, from, before, base }
 }
@@ -107,7 +143,7 @@ pub fn drag_to(place: Vector) {
   held = @drag else return
   wanted = editing.moved(held.base, held.part, place - held.from)
   @refusal = none
-  @piece = Sculpture(wanted) catch flaw {
+  @desk.piece = Sculpture(wanted) catch flaw {
     @refusal = Refusal { message: flaw.message, wanted }
     return
   }
@@ -116,12 +152,12 @@ pub fn drag_to(place: Vector) {
 pub fn end_drag() {
   @refusal = none
   held = @drag.take() else return
-  record(held.before)
+  record(Desk { piece: held.before, kept: @kept })
 }
 
 pub fn cancel_drag() {
   @refusal = none
   held = @drag.take() else return
-  @piece = held.before
+  @desk.piece = held.before
   @selection = none
 }
