@@ -55,12 +55,15 @@ pub view Workbench() {
 }
 
 view ThicknessChoice() {
+  live current = studio.piece.design.thickness
+  live offered = (stock_thicknesses.filter(stock => stock != @current) + [Int(@current)]).sorted()
+
   fn choose(thickness: Thickness) {
     studio.change(Design { ..studio.piece.design, thickness }, studio.selection)
   }
 
-  <select aria-label="Thickness" value={studio.piece.design.thickness} on.change={choose(value)}>
-    for thickness in stock_thicknesses {
+  <select aria-label="Thickness" value={@current} on.change={choose(value)}>
+    for thickness in @offered {
       <option value="{thickness}">"{thickness} mm thick"</option>
     }
   </select>

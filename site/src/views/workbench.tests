@@ -1,4 +1,4 @@
-import test_tabs { BrowserTab }
+import test_tabs { BrowserTab, css }
 import ../browsing { drop_on, open_with, point_to, press_on, saved_design, text_of }
 import ../rules/design { Design }
 import ../rules/samples { box, corner, slab, smooth, weight_at }
@@ -16,6 +16,16 @@ test "a weight is hidden, enlarged, changed to tungsten and removed" {
   expect text_of(tab, "#selected") == "315 kg, 352 mm across"
   tab.click("Remove")
   expect saved_design(tab) == Design { ..slab(), thickness: 200 }
+}
+
+test "the Thickness menu has the design's own thickness, in its place among the stock ones" {
+  tab = open_with(Design { ..slab(), thickness: 120 })
+  expect tab.value("Thickness") == "120"
+  expect tab.count(css("[aria-label=Thickness] option[value='100'] + option[value='120']")) == 1
+  tab.type("Thickness", "200 mm thick")
+  expect tab.value("Thickness") == "200" and tab.count(css("[aria-label=Thickness] option")) == 7
+  tab.click("Undo")
+  expect tab.value("Thickness") == "120"
 }
 
 test "a hole is cut if there's room, and the page says so if there isn't" {
