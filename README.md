@@ -35,9 +35,12 @@ that it can rest and what would tip it. It's written in Stet, whose pages are ex
   tools, where Add a point does what a + does.
 - **It's saved** in the browser. If what's saved can't be opened, the page says so, and at the next
   save keeps that text under the key `design.unread`.
-- **Start again** from a shape, and the design that it replaces is kept as "My last design", unless
-  that was an unchanged starting shape. Only the latest is kept. Choosing it swaps it with a design of
-  your own, and Undo puts both back as they were.
+- **Save design** downloads it as a JSON file, and **Open design** reads one back, as one step that
+  Undo reverses. A file that can't be read, or isn't sound, is refused with the reason, and changes
+  nothing. Its thickness may be any from 50 to 400 mm.
+- **"My last design"** is the one that a starting shape or a file last replaced, unless that was an
+  unchanged starting shape. Only the latest is kept. Choosing it swaps it with a design of your own.
+  Undoing a replacement also puts back what was kept before.
 - **Rock it** in the park. Nudge it, or drag it or the chart and let go.
 - **Choose a lean.** The board shows ballast for it in gold, in up to four pockets. If none is
   found, the page says what to try. From five weights on it also names the limit of eight, and at
@@ -92,11 +95,15 @@ the push on the face, in newtons and people. If they read the same, the face com
 that the first figure is that of the lightest push that was worked out. The second figure, the way
 that each is said to go, and that the page shows them, are only tested.
 
-**Choosing a shape never loses the design that was on the board.** It's proved that the design is
-then kept, unless it's still on the board or is an unchanged starting shape, and that neither of
-those pushes out the kept one. That the page's buttons go by this rule, and that the browser has the
-kept design after a reload, are only tested. If there's no room to store it, the page says so, and
-doesn't save over it.
+**Choosing a starting shape or opening a file never loses the design that was on the board.** It's
+proved that the design is then kept, unless it's still on the board or is an unchanged starting shape,
+and that neither of those pushes out the kept one. That the page's buttons go by this rule, and that
+the browser has the kept design after a reload, are only tested. If there's no room to store it, the
+page says so, and doesn't save over it.
+
+**A design that's saved and opened again is exactly the same.** This is proved of the file's text,
+and so is that it's never refused. Downloading and reading the file are only tested. No file can put
+an unsound design on the board, since the board holds only designs that were accepted as above.
 
 Mass, the time of a sway and the motion are only tested, mostly against figures worked out by hand
 for shapes such as a slab, a wedge and a half disc. So is that the motion never gains energy, that
@@ -128,6 +135,7 @@ In site/src, rules/ has plain functions and the claims, state/ has the vars, and
 The longer proofs are in rules/proofs/. For the tests, rules/sketches.tests draws random pieces, and
 rules/plain.tests has the slow geometry that they're judged by. Keep that apart from the rules' own.
 
-It uses Stet's look, icons, data table, undo, shortcuts and tooltips. It leaves out extra/zoomable,
+It uses Stet's look, icons, data table, undo, shortcuts, tooltips and the file button of uploads, whose
+queue it leaves out, since nothing is sent. It also leaves out extra/zoomable,
 whose drags and arrow keys would compete with the board's, and extra/panes, since the pictures have
 fixed proportions and the page scrolls as a whole.

@@ -23,7 +23,7 @@ pub fn open(text: Str) -> Sculpture fails Unopened {
     fail if e.cause == :not_json {
       Unopened.not_a_design
     } else {
-      Unopened.misread(e.public_message())
+      Unopened.misread("{e.path} {e.reason}".trim())
     }
   }
 

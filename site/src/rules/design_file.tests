@@ -37,9 +37,9 @@ test "a file that isn't a sound design is refused with the reason" {
     expect refusal_of(text) == "It isn’t one that Save design made."
   }
 
-  expect refusal_of("\{\}") == `It doesn’t hold a design: "outline": is needed.`
+  expect refusal_of("\{\}") == "It doesn’t hold a design: outline is needed."
   expect refusal_of(tern.replace(`"thickness":150`, `"thickness":401`))
-    == `It doesn’t hold a design: "thickness": must be 50 to 400.`
+    == "It doesn’t hold a design: thickness must be 50 to 400."
   expect refusal_of(tern.replace("-660", "-900")) == "A weight needs 20 mm of steel all round it."
   expect refusal_of(`{"outline":[]}`) == "A shape needs at least three points."
 }

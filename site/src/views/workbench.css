@@ -13,13 +13,10 @@
   pointer-events: none;
 }
 
+.tools { display: flex; flex-wrap: wrap; align-items: center; gap: 0.4rem; width: 100% }
+.tools select { margin-right: auto }
+
 select { width: auto; height: 1.75rem; min-height: 0; padding-block: 0; font-size: 0.82rem }
 
 .inspector { display: flex; flex-wrap: wrap; align-items: center; gap: 0.4rem; min-height: 3.25rem; padding: 0.5rem 1rem; outline-offset: -4px }
 .inspector :global(#selected) { margin-right: auto }
-
-/* On a phone, Undo and Redo share the title's line, and the tools have the next. */
-@media (max-width: 32rem) {
-  #board-title { order: -2; width: calc(100% - 6rem) }
-  .icon { order: -1 }
-}

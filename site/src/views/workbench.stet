@@ -5,6 +5,7 @@ import ../rules/figures { unbroken }
 import ../state/commands
 import ../state/studio
 import ./board { Board }
+import ./file_tools { FileTools }
 import ./inspector { Inspector }
 
 const stock_thicknesses = [50, 75, 100, 150, 200, 300, 400]
@@ -13,27 +14,30 @@ pub view Workbench() {
   <section class="panel" aria-labelledby="board-title">
     <header>
       <h2 id="board-title">"Drawing board"</h2>
-      <button class="small" on.click={commands.cut_hole()}>"Cut a hole"</button>
-      <button class="small" on.click={commands.hide_weight()}>"Hide a weight"</button>
-      <ThicknessChoice/>
-      <button
-        class="small ghost icon"
-        aria-label="Undo"
-        data-tip="Undo"
-        disabled={not studio.can_undo}
-        on.click={studio.undo()}
-      >
-        <Icon name={icons.undo_2}/>
-      </button>
-      <button
-        class="small ghost icon"
-        aria-label="Redo"
-        data-tip="Redo"
-        disabled={not studio.can_redo}
-        on.click={studio.redo()}
-      >
-        <Icon name={icons.redo_2}/>
-      </button>
+      <FileTools/>
+      <div class="tools">
+        <button class="small" on.click={commands.cut_hole()}>"Cut a hole"</button>
+        <button class="small" on.click={commands.hide_weight()}>"Hide a weight"</button>
+        <ThicknessChoice/>
+        <button
+          class="small ghost icon"
+          aria-label="Undo"
+          data-tip="Undo"
+          disabled={not studio.can_undo}
+          on.click={studio.undo()}
+        >
+          <Icon name={icons.undo_2}/>
+        </button>
+        <button
+          class="small ghost icon"
+          aria-label="Redo"
+          data-tip="Redo"
+          disabled={not studio.can_redo}
+          on.click={studio.redo()}
+        >
+          <Icon name={icons.redo_2}/>
+        </button>
+      </div>
     </header>
     <div class="sheet" on.keydown={commands.press_on_board(event)}>
       <Board/>
