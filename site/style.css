@@ -19,7 +19,8 @@ main { max-width: 92rem; margin: 0 auto; padding: 1rem clamp(0.6rem, 2vw, 1.75re
 .masthead h1 { margin: 0; font-size: clamp(1.5rem, 3vw, 2rem) }
 .masthead p { margin: 0; color: var(--muted-foreground) }
 
-.presets { display: flex; flex-wrap: wrap; --thumbnail: 2.6rem }
+/* There's room for "My last design", so the others don't move under the pointer when it comes. */
+.presets { display: flex; flex-wrap: wrap; width: 26rem; --thumbnail: 2.6rem }
 .presets button { flex-direction: column; gap: 0.15rem; height: auto; padding: 0 0.6rem 0.3rem; font-size: 0.8rem }
 
 #unopened { margin: 0 0 0.9rem; color: var(--tip); font-weight: 600 }

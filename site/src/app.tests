@@ -34,6 +34,15 @@ test "the page fits a phone" {
   expect not tab.overflows_horizontally(css("html"))
 }
 
+test "the starting shapes stay where they are when her last design joins them" {
+  tab = open_with(slab())
+  tab.resize(each(360, 800, 1280), 800)
+  before = tab.bounding_box("Boulder")
+  tab.click("Boulder")
+  expect tab.is_visible("My last design") and tab.bounding_box("Boulder") == before
+  expect not tab.overflows_horizontally(css("html"))
+}
+
 const units = ["mm", "m", "kg", "N", "J", "s", "adult", "adults", "pocket", "pockets", "weights"]
 
 // Each number on the page that has only a plain space before its unit, where a line could end.
