@@ -20,10 +20,10 @@ pub fn write(drawn: Design) -> Text { json.encode(drawn) }
 // Only a sound design can be a Sculpture, so no file gives one that isn't.
 pub fn open(text: Str) -> Sculpture fails Unopened {
   drawn = json.decode<Design>(text) catch e {
-    fail if e.cause == :not_json {
+    fail if e.cause == :not_json or e.path.is_empty() {
       Unopened.not_a_design
     } else {
-      Unopened.misread("{e.path} {e.reason}".trim())
+      Unopened.misread("{e.path} {e.reason}")
     }
   }
 

@@ -33,7 +33,7 @@ test "a file that's written today goes on opening" {
 
 test "a file that isn't a sound design is refused with the reason" {
   tern = write(Preset.tern.design())
-  for text in ["", Model {}.svg(slab()), tern[..tern.size - 1]] {
+  for text in ["", "null", "[]", Model {}.svg(slab()), tern[..tern.size - 1]] {
     expect refusal_of(text) == "It isn’t one that Save design made."
   }
 
