@@ -8,25 +8,6 @@ that it can rest and what would tip it. It's written in Stet, whose pages are ex
     stet test           # runs the tests, some of them in Chromium
     stet prove          # proves the claims
 
-## Questions for the owner
-
-- **Should a push on the face count against a piece?** It does now, which turns every starting
-  shape red at 50 mm. If a guide or a wall will hold the plate upright, it shouldn't.
-- **Should pushing in time with the sway count?** It doesn't, since the answer depends on damping
-  that's set by eye. So a piece that passes a steady push may still be worked over.
-- **Should ballast be withheld if one adult could fell the result?** It's offered with a warning.
-  The search prefers the lightest pocket, which isn't always the steadiest.
-- **How shallow a dip is a pose?** Any dip is. A 2 m circle through four points is a hair out of
-  round, so it has eight poses, each under 0.3 mm deep. A least depth would call it a wheel.
-- **How thin may a neck be?** Any width is accepted, and under 4 mm the exported curve may cross
-  itself. A least width would refuse some saved designs.
-- **Should there be more than one saved design, or a file to keep?** Choosing a starting shape, in
-  any tab, replaces the only one, and Undo lasts until a reload. A browser that's killed can also
-  lose the last minute.
-- **Is 20 mm of wall a hard limit?** It's kept against a polygon, so it can be 18 mm on the curve.
-  Asking for 22 mm would refuse some saved designs too. On each face, a pocket's cover is only 5% of
-  the plate's thickness.
-
 ## Using it
 
 - **Shape it** on the drawing board. Drag a point, a hole or a weight, or pull a + to make a new
@@ -34,7 +15,8 @@ that it can rest and what would tip it. It's written in Stet, whose pages are ex
 - **With keys,** Tab selects each part, the arrows move it, and Delete removes it. Enter goes to its
   tools, where Add a point does what a + does.
 - **It's saved** in the browser. If what's saved can't be opened, the page says so, and at the next
-  save keeps that text under the key `design.unread`.
+  save keeps that text under the key `design.unread`. A browser that's killed can lose the last
+  minute.
 - **Save design** downloads it as a JSON file, and **Open design** reads one back, as one step that
   Undo reverses. A file that can't be read, or isn't sound, is refused with the reason, and changes
   nothing. Its thickness may be any from 50 to 400 mm.
@@ -115,6 +97,20 @@ piece's shape and center of mass, on random pieces, in every sheet and at every 
 
 The proofs are about calls that return, and don't rule out a panic.
 
+## Its limits
+
+- **A push on the face counts,** since nothing holds the plate up. That turns every starting shape
+  red at 50 mm.
+- **Pushing in time with the sway isn't judged.** The page only says that it takes less, so a piece
+  that passes a steady push may still be worked over.
+- **Risky ballast is still offered, with its warning.** The search prefers the lightest pocket, and
+  may miss some ballast, or some that's steadier.
+- **Any dip is a pose.** A 2 m circle through four points is a hair out of round, so it has eight,
+  each under 0.3 mm deep.
+- **A neck may be any width,** and under 4 mm the exported curve may cross itself.
+- **The wall may be 18 mm on the true curve,** since its 20 mm are kept against a polygon. On each
+  face, a pocket's cover is only 5% of the plate's thickness.
+
 ## What it assumes
 
 It's for sketching, and a piece that people will touch still needs an engineer.
@@ -123,8 +119,8 @@ It's for sketching, and a piece that people will touch still needs an engineer.
   and nothing checks the strength of a thin neck.
 - Pushes are slow and level, at 1.2 m or at the top of a lower piece. An adult counts as 400 N and a
   child as 100 N. **Pushing in time with the sway takes much less.** The table's pushes are in the
-  plate's plane, and the one on the face, which the verdict gives, is often far lighter.
-  "Falls on its face at" is the sideways tilt that would fell it.
+  plate's plane, and the one on the face, which the verdict gives, is often far lighter. "Falls on its
+  face at" is the sideways tilt that would fell it.
 - A pocket is 90% of the plate's thickness. How fast a sway dies away is set by eye.
 - A piece fits a plate of 3 × 2.6 m, with up to 6 holes, 8 weights, and 3 to 32 points to a curve,
   each at least 40 mm from the next.
@@ -135,7 +131,7 @@ In site/src, rules/ has plain functions and the claims, state/ has the vars, and
 The longer proofs are in rules/proofs/. For the tests, rules/sketches.tests draws random pieces, and
 rules/plain.tests has the slow geometry that they're judged by. Keep that apart from the rules' own.
 
-It uses Stet's look, icons, data table, undo, shortcuts, tooltips and the file button of uploads, whose
-queue it leaves out, since nothing is sent. It also leaves out extra/zoomable,
-whose drags and arrow keys would compete with the board's, and extra/panes, since the pictures have
-fixed proportions and the page scrolls as a whole.
+It uses Stet's look, icons, data table, undo, shortcuts, tooltips and the file button of uploads. It
+leaves out the rest of uploads, since nothing is sent; extra/zoomable, whose drags and arrow keys
+would compete with the board's; and extra/panes, since the pictures have fixed proportions and the
+page scrolls as a whole.
