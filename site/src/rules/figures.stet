@@ -12,10 +12,10 @@ pub fn quantity(number: F64, unit: Str) -> Text {
 
 // Ties each number to the word after it with a no-break space, so that it stays with its unit.
 pub fn unbroken(text: Str) -> Text {
-  var tied = ""
+  var tied = "", is_after_digit = false
   for letter in text.chars {
-    is_after_digit = tied.bytes.last()?.is_digit() == true
     tied.push_char(if letter == ' ' and is_after_digit { '\u{a0}' } else { letter })
+    is_after_digit = letter.is_digit()
   }
 
   tied
