@@ -72,10 +72,11 @@ warning from the same rule, which is proved to judge the pose that it's asked ab
 asks about the wanted lean, and shows the answer, is only tested. A base that's flatter than a circle
 of about 10 m radius is said not to sway.
 
-**Any other verdict gives the lightest steady push first.** It gives the easiest push to a side and
-the push on the face, in newtons and people. If they read the same, the face comes first. It's proved
-that the first figure is that of the lightest push that was worked out. The second figure, the way
-that each is said to go, and that the page shows them, are only tested.
+**A verdict that isn't a warning gives the lightest steady push first.** It gives the easiest push to
+a side and the push on the face, in newtons and people. If they read the same, the face comes first.
+It's proved that the first figure is that of the lightest push that was worked out. Rounding it,
+counting the people, the second figure, the way that each is said to go, and that the page shows them
+are only tested.
 
 **Choosing a starting shape or opening a file never loses the design that was on the board.** It's
 proved that the design is then kept, unless it's still on the board or is an unchanged starting shape,
