@@ -1,8 +1,8 @@
 # Rocking Sculpture Balance
 
 A page for designing a thick steel sculpture that sways when it's touched and comes back upright.
-It rolls the shape along level ground, plots the height of its center of mass, and lists every way
-that it can rest and what would tip it. It's written in Stet, whose pages are experimental.
+It rolls the shape along the ground of its site, plots the height of its center of mass, and lists
+every way that it can rest and what would tip it. It's written in Stet, whose pages are experimental.
 
     stet run --watch    # serves the page
     stet test           # runs the tests, some of them in Chromium
@@ -29,6 +29,35 @@ that it can rest and what would tip it. It's written in Stet, whose pages are ex
   eight it names only that.
 - **Download a model,** as an SVG at true size. Each weight becomes a steel rod, sized so that a
   plywood, acrylic or aluminum model has its center of mass in the same place.
+
+## The site
+
+The site has a **slope along** the plate, of up to 5° to the left or the right, a **slope across**
+it, of up to 5°, and a **strongest gust**, of up to 60 m/s. Each starts at 0. The site outlasts a
+reload, and starting shapes, files and Undo leave it alone. It's in no design file and no model.
+Unless all three are 0, it's stated with the verdict.
+
+- **On a slope along,** leans are measured from plumb. Poses, tipping points, lifts, sways, ballast
+  and the chart go by the true rise and fall of the center of mass. "Center at" is measured square
+  to the ground, and a push to a side is parallel to it. No piece "always comes back". The park stops
+  a runaway piece within two turns.
+- **A slope across, and wind,** act only on the face, toward the downhill side, and never change a
+  pose. The weight holds the piece up by a lever of half its thickness × cos(across), less "center
+  at" × sin(across). That sets the push on the face, and "Falls on its face at" is the tilt that's
+  left. Neither goes below 0.
+- **A gust** of v m/s presses with 0.75 × v² newtons on each square meter of the face, less its
+  holes, at the middle of that area. "Blows over at" is the least whole gust that matches or beats
+  the weight's hold, even past 60. Wind and people are judged apart.
+
+The verdict gives the first of these warnings that applies. A suggestion gets 3 to 5, for the
+ballasted piece at the wanted lean.
+
+1. There's no pose. On a slope along, "It rolls away downhill."
+2. Its most upright pose leans by over 45°: "It won’t stand up."
+3. The lever is 0 or less: "It falls on its face on this ground."
+4. One adult could fell it. If both pushes would, it names the lighter, and the face on a tie.
+5. The strongest gust reaches "Blows over at": "The wind could blow it over." It gives both gusts,
+   and the thinnest stock plate that would stand the site's, or says that none would.
 
 ## The rules that it keeps
 
@@ -116,12 +145,12 @@ The proofs are about calls that return, and don't rule out a panic.
 
 It's for sketching, and a piece that people will touch still needs an engineer.
 
-- The plate is solid and rigid, and rolls without slipping on hard, level ground. There's no wind,
-  and nothing checks the strength of a thin neck.
-- Pushes are slow and level, at 1.2 m or at the top of a lower piece. An adult counts as 400 N and a
-  child as 100 N. **Pushing in time with the sway takes much less.** The table's pushes are in the
-  plate's plane, and the one on the face, which the verdict gives, is often far lighter. "Falls on its
-  face at" is the sideways tilt that would fell it.
+- The plate is solid and rigid, and rolls without slipping on hard, even ground. **Sliding, soft
+  ground and wind along the plate aren't judged,** and nothing checks the strength of a thin neck.
+- Pushes are slow and parallel to the ground, 1.2 m from it or at the top of a lower piece. An adult
+  counts as 400 N and a child as 100 N. **Pushing in time with the sway takes much less.** The table's
+  pushes are in the plate's plane, and the one on the face, which the verdict gives, is often far
+  lighter. "Falls on its face at" is the further sideways tilt that would fell it.
 - A pocket is 90% of the plate's thickness. How fast a sway dies away is set by eye.
 - A piece fits a plate of 3 × 2.6 m, with up to 6 holes, 8 weights, and 3 to 32 points to a curve,
   each at least 40 mm from the next.
