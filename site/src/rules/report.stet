@@ -73,13 +73,21 @@ fn standing_verdict(roll: Roll, home: Pose, stance: Str) -> Verdict {
   Verdict { tone: :good, headline: "It sways and comes back, {stance}.", detail }
 }
 
-// The lighter push comes first. Two that read the same are a tie, and then the face does.
+// Two pushes that read the same are a tie, which goes to the face.
+fn is_side_lighter(side_push: F64, face_push: F64) -> Bool {
+  side_push < face_push and effort(side_push) != effort(face_push)
+}
+
 fn both_pushes(roll: Roll, pose: Pose) -> Text {
   (over, face_push) = (tipping.easiest(roll, pose), tipping.face_newtons(roll, pose))
   side = "{effort(over.newtons)}, to tip it {over.degrees.to_fixed(1)}° to the {over.side.name}"
   face = "{effort(face_push)}, to push it onto its face"
-  is_side_lighter = over.newtons < face_push and effort(over.newtons) != effort(face_push)
-  (first, second) = if is_side_lighter { (side, face) } else { (face, side) }
+  (first, second) = if is_side_lighter(over.newtons, face_push) {
+    (side, face)
+  } else {
+    (face, side)
+  }
+
   "It takes {first}, and {second}."
     + " These are steady pushes, and pushing in time with the sway takes less."
 }
@@ -89,15 +97,15 @@ pub fn warning(roll: Roll, pose: Pose) -> Verdict? {
   claim (result is not none)
     == (tipping.easiest(roll, pose).newtons <= 400.0 or tipping.face_newtons(roll, pose) <= 400.0)
 
-  if tipping.easiest(roll, pose).newtons <= adult_push {
-    return poor("One person could tip it over.", tipping_risk(roll, pose))
-  }
-
-  face_push = tipping.face_newtons(roll, pose)
-  if face_push <= adult_push {
+  (side_push, face_push) = (tipping.easiest(roll, pose).newtons, tipping.face_newtons(roll, pose))
+  if face_push <= adult_push and not is_side_lighter(side_push, face_push) {
     detail =
       "A push of {quantity(face_push, "N")} on its face would fell it. Choose a thicker plate."
     return poor("One person could push it onto its face.", detail)
+  }
+
+  if side_push <= adult_push {
+    return poor("One person could tip it over.", tipping_risk(roll, pose))
   }
 
   none

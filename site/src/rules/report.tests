@@ -2,7 +2,7 @@ import ./curve
 import ./design { Design }
 import ./plain
 import ./presets { Preset }
-import ./samples { box, corner, half_disc, keel_block, mirrored, regular, slab, weight_at }
+import ./samples { box, corner, half_disc, keel_block, mirrored, post, regular, slab, weight_at }
 import ./sculpture { Sculpture }
 import ./sketches { sketch }
 
@@ -13,8 +13,7 @@ test "each kind of shape gets its own verdict" {
   expect headline(half_disc()) == "It sways and comes back, upright."
   expect headline(Preset.seed.piece().design) == "It always comes back, upright."
   expect headline(slab()) == "It stands upright, but won’t sway."
-  expect headline(Design { outline: box(-100, -1000, 100, 1000) })
-    == "One person could tip it over."
+  expect headline(Design { outline: box(-50, -1000, 50, 1000) }) == "One person could tip it over."
   on_its_point = Design { outline: [corner(0, 0), corner(500, 900), corner(-500, 900)] }
   expect headline(on_its_point) == "It won’t stand up."
 }
@@ -48,6 +47,26 @@ test "a thin plate that one adult could push onto its face is a danger" {
     headline: "One person could push it onto its face.",
     detail: "A push of 147 N on its face would fell it. Choose a thicker plate.",
   }
+}
+
+test "if one adult could fell it both ways, the warning names the lighter push" {
+  // The post weighs 2,310 N, on levers of 25 mm and 149 mm against the hand's 1.2 m.
+  thin = rolling.roll(Sculpture(post(50)))
+  expect tipping.easiest(thin, thin.poses[2]).newtons.is_near(287.0, 0.5)
+  expect verdict(thin).headline == "One person could push it onto its face."
+  expect verdict(thin).detail.starts_with("A push of 48 N on its face")
+
+  // This one weighs 3,080 N, on levers of 100 mm and 49 mm.
+  narrow = verdict_on(Design { outline: box(-50, -1000, 50, 1000), thickness: 200 })
+  expect narrow.headline == "One person could tip it over."
+  expect narrow.detail.contains("takes 126 N")
+}
+
+test "the warning names the face if the two pushes read the same, and not if the side reads less" {
+  // The first post's side is lighter by 0.01 N, and the second's by 1.2 N.
+  (tied, narrower) = (box(0, 0, 151, 1200), box(0, 0, 150, 1200))
+  expect headline(Design { outline: tied }) == "One person could push it onto its face."
+  expect headline(Design { outline: narrower }) == "One person could tip it over."
 }
 
 // The plain model's pushes are rough, so it can't judge those that are near an adult's 400 N.
@@ -89,14 +108,14 @@ test "any verdict that isn't a warning gives two pushes, and first the lightest 
 
 test "the verdict and the warning name the side that's easier" {
   wedge = Design { outline: [corner(0, 0), corner(900, 0), corner(0, 600)], thickness: 200 }
-  small = Design { outline: [corner(0, 0), corner(300, 0), corner(0, 200)], thickness: 100 }
+  small = Design { outline: [corner(0, 0), corner(300, 0), corner(0, 200)], thickness: 250 }
   (side, drawn, light) = each(("left", wedge, small), ("right", mirrored(wedge), mirrored(small)))
   expect verdict_on(drawn).detail
     == "It takes 693 N, about 2 adults, to push it onto its face,"
       + " and 2,078 N, about 6 adults, to tip it 56.3° to the {side}."
       + " These are steady pushes, and pushing in time with the sway takes less."
   expect verdict_on(light).detail
-    == "It tips if it’s rolled 56.3° to the {side}, which takes 115 N: about 1 adult."
+    == "It tips if it’s rolled 56.3° to the {side}, which takes 289 N: about 1 adult."
 }
 
 test "the face comes first if the two pushes read the same, and not if the side reads less" {

@@ -1,7 +1,7 @@
 // Shapes whose answers can be worked out by hand, for the other tests to share.
 import math { tau }
 import ./curve { Knot }
-import ./design { Design, Metal, Radius, Weight }
+import ./design { Design, Metal, Radius, Thickness, Weight }
 import ./plane { Coordinate, Point }
 import ./vector { Vector }
 
@@ -27,6 +27,11 @@ pub fn weight_at(x: Coordinate, y: Coordinate, radius: Radius, metal: Metal = :l
 // It's 1 m wide, 2 m tall and 100 mm thick, so it weighs 1,570 kg.
 pub fn slab() -> Design {
   Design { outline: box(-500, -1000, 500, 1000), thickness: 100 }
+}
+
+// It's 300 mm wide and 2 m tall.
+pub fn post(thickness: Thickness) -> Design {
+  Design { outline: box(-150, -1000, 150, 1000), thickness }
 }
 
 // The lower half of a disc whose radius is 1 m. Its center of mass is 4/3π m below the origin.

@@ -24,7 +24,7 @@ test "a thicker plate weighs more, sways as before, and is harder to fell" with 
 }
 
 test "a post that one person could tip is marked as poor" with test_tabs {
-  tab = open_with(Design { outline: box(-100, -1000, 100, 1000) })
+  tab = open_with(Design { outline: box(-50, -1000, 50, 1000) })
   expect tab.texts(css(".summary.poor strong")) == ["One person could tip it over."]
 }
 
