@@ -69,13 +69,13 @@ fn Plan.with_next_pocket(take self, step: Int, metal: Metal) -> Plan? {
 // Whether the center of mass is over a millimeter short of where it should be on a flat side.
 fn is_near_edge_of_foot(piece: Sculpture, step: Int) -> Bool {
   balance = Balance(piece.design, step)
-  rocking.is_planted(balance.outline, step) and balance.shortfall().abs() > balance.moments.area
+  rocking.is_planted(balance.outline, step, 0) and balance.shortfall().abs() > balance.moments.area
 }
 
 fn rests_at(piece: Sculpture, step: Int) -> Bool {
   claim result == any pose in rolling.roll(piece).poses { pose.step == step.floor_mod(3600) }
 
-  poses.is_stable(rolling.roll(piece).heights, step)
+  poses.is_stable(rolling.roll(piece).levels, step)
 }
 
 // The piece as it's held at the wanted lean. `pivot` is where its center of mass has to come to,
@@ -85,11 +85,11 @@ data Balance { outline: List<Span>, moments: Moments, step: F64, right: Vector, 
 fn Balance.new(drawn: Design, step: Int) -> Balance {
   (outline, moments, at) = (curve.spans(drawn.outline), mass.of_design(drawn), F64(step))
   right = rolling.right_at(at)
-  var pivot = rolling.contact(outline, at).dot(right)
-  if rocking.is_planted(outline, step) {
+  var pivot = rolling.contact(outline, at, 0).dot(right)
+  if rocking.is_planted(outline, step, 0) {
     // On a flat side, it's enough for the center of mass to be well in from each end.
-    heel = rolling.contact(outline, at - 1.0).dot(right)
-    toe = rolling.contact(outline, at + 1.0).dot(right)
+    heel = rolling.contact(outline, at - 1.0, 0).dot(right)
+    toe = rolling.contact(outline, at + 1.0, 0).dot(right)
     inset = (toe - heel) / 10.0
     pivot = moments.center().dot(right).clamp(heel + inset, toe - inset)
   }
@@ -139,8 +139,8 @@ fn Balance.trimmed(self, weight: Weight) -> Weight {
 // A weight that's high up can balance the piece and yet leave it top-heavy.
 fn Balance.holds_with(self, weight: Weight) -> Bool {
   center = (@moments + mass.of_weight(weight)).center()
-  here = rolling.height_of(@outline, center, @step)
-  [-1.0, 1.0].all(offset => rolling.height_of(@outline, center, @step + offset) > here)
+  here = rolling.height_of(@outline, center, @step, 0)
+  [-1.0, 1.0].all(offset => rolling.height_of(@outline, center, @step + offset, 0) > here)
 }
 
 fn fits(piece: Sculpture, weight: Weight) -> Bool {

@@ -102,6 +102,28 @@ pub fn height(ring: [Vector], center: Vector, degrees: F64) -> F64 {
   depths.max() else panic("a ring has places")
 }
 
+// The place that touches the ground at a lean from plumb. The ground falls `slope` degrees to the
+// right.
+pub fn touching(ring: [Vector], degrees: F64, slope: F64) -> Vector {
+  down = Vector { y: -1.0 }.turned((degrees - slope).to_radians())
+  ring.max_by(place => place.dot(down)) else panic("a ring has places")
+}
+
+// The center's level at each tenth of a degree to the right of a lean. The place that touches goes
+// as far down the slope as it goes round the ring.
+pub fn levels(ring: [Vector], center: Vector, from: F64, slope: F64, count: Size) -> List<F64> {
+  var last = touching(ring, from, slope), rolled = 0.0, found = List<F64>()
+  for done in 0..count {
+    degrees = from + F64(done) / 10.0
+    foot = touching(ring, degrees, slope)
+    rolled += (foot - last).length()
+    last = foot
+    found.push((center - foot).turned(-degrees.to_radians()).y - rolled * slope.to_radians().sin())
+  }
+
+  found
+}
+
 // The lightest level push, in newtons, that fells a piece from this lean: either by rolling it
 // until its center starts to drop, or by tilting it about the edge of its thickness.
 pub fn lightest_push(drawn: Design, degrees: F64, count: Size = 60) -> F64 {

@@ -1,5 +1,7 @@
-// Finds resting poses and tipping points. All that this module knows of a shape is `heights`: how
-// high its center of mass is at each equal step of one full turn, rolling to the right.
+// Finds resting poses and tipping points. All that this module knows of a shape is `levels`: how
+// high its center of mass is at each equal step of one full turn, rolling to the right. They
+// include both ends of the turn, which differ on a slope. Every other turn rises and falls as this
+// one does.
 
 pub type Height = F64 where it.is_finite()
 
@@ -15,80 +17,89 @@ pub fn Pose.reach(self, side: Side) -> Int {
   if side == :left { @left_reach } else { @right_reach }
 }
 
-// A step before the first or after the last belongs to the next turn round.
-pub fn height_at(heights: [Height], step: Int) -> Height {
-  require heights.size > 0
-
-  heights[step.floor_mod(heights.size)]
-}
-
 // The claims below are written with these three, which share nothing with the code that they judge.
-spec fn level(heights: [Height], step: Int) -> F64 {
-  require heights.size > 0
+// `way` is -1 or 1. This is 1 if a roll of one step raises the center of mass, and -1 if it drops
+// it.
+spec fn climb(levels: [Height], from: Int, way: Int) -> Int {
+  require levels.size > 1
 
-  heights[step.floor_mod(heights.size)]
+  left = (if way < 0 { from - 1 } else { from }).floor_mod(levels.size - 1)
+  if levels[left + 1] > levels[left] {
+    way
+  } else if levels[left + 1] < levels[left] {
+    -way
+  } else {
+    0
+  }
 }
 
 // A roll of one step either way raises the center of mass. To the right, it may take two.
-spec fn is_dip(heights: [Height], step: Int) -> Bool {
-  0 <= step < heights.size
-    and level(heights, step - 1) > heights[step]
-    and level(heights, step + 1) >= heights[step]
-    and (level(heights, step + 1) > heights[step] or level(heights, step + 2) > heights[step])
+spec fn is_dip(levels: [Height], step: Int) -> Bool {
+  0 <= step < levels.size - 1
+    and climb(levels, step, -1) > 0
+    and climb(levels, step, 1) >= 0
+    and (climb(levels, step, 1) > 0 or climb(levels, step + 1, 1) > 0)
 }
 
-// A tipping point is the first place beyond which the center of mass drops. `way` is -1 or 1.
-spec fn tips_at(heights: [Height], from: Int, way: Int, reach: Int) -> Bool {
-  0 <= reach < heights.size
-    and level(heights, from + way * (reach + 1)) < level(heights, from + way * reach)
-    and every done in 0..reach {
-      level(heights, from + way * (done + 1)) >= level(heights, from + way * done)
-    }
+// A tipping point is the first place beyond which the center of mass drops.
+spec fn tips_at(levels: [Height], from: Int, way: Int, reach: Int) -> Bool {
+  0 <= reach < levels.size - 1
+    and climb(levels, from + way * reach, way) < 0
+    and every done in 0..reach { climb(levels, from + way * done, way) >= 0 }
+}
+
+// The levels before and after a roll of one step.
+fn one_step(levels: [Height], from: Int, side: Side) -> (Height, Height) {
+  require levels.size > 1
+
+  left = (if side == :left { from - 1 } else { from }).floor_mod(levels.size - 1)
+  if side == :left { (levels[left + 1], levels[left]) } else { (levels[left], levels[left + 1]) }
+}
+
+fn rises(levels: [Height], from: Int, side: Side) -> Bool {
+  require levels.size > 1
+
+  (before, after) = one_step(levels, from, side)
+  after > before
+}
+
+fn drops(levels: [Height], from: Int, side: Side) -> Bool {
+  require levels.size > 1
+
+  (before, after) = one_step(levels, from, side)
+  after < before
 }
 
 // Whether a small roll either way raises the center of mass. If the bottom of a dip falls midway
 // between two steps, they tie, and the first of them stands for it. A longer level stretch isn't
 // stable, since nothing there would bring the shape back.
-pub fn is_stable(heights: [Height], step: Int) -> Bool {
-  require heights.size > 0
-  claim result == is_dip(heights, step.floor_mod(heights.size))
+pub fn is_stable(levels: [Height], step: Int) -> Bool {
+  require levels.size > 1
+  claim result == is_dip(levels, step.floor_mod(levels.size - 1))
 
-  here = height_at(heights, step)
-  next = height_at(heights, step + 1)
-  rises_to_right = next > here or (next == here and height_at(heights, step + 2) > here)
-  height_at(heights, step - 1) > here and rises_to_right
+  rises(levels, step, :left)
+    and not drops(levels, step, :right)
+    and (rises(levels, step, :right) or rises(levels, step + 1, :right))
 }
 
-// Whether the center of mass drops in the step that follows a roll of `distance` steps.
-fn drops_after(heights: [Height], from: Int, side: Side, distance: Int) -> Bool {
-  require heights.size > 0
-
-  step = from + side.sign * distance
-  height_at(heights, step + side.sign) < height_at(heights, step)
-}
-
-fn steps_to_tip(heights: [Height], from: Int, side: Side) -> Int {
-  proved require is_dip(heights, from)
+fn steps_to_tip(levels: [Height], from: Int, side: Side) -> Int {
+  proved require is_dip(levels, from)
   spec way = if side == :left { -1 } else { 1 }
   claim never panics
-  claim tips_at(heights, from, way, result)
-  claim level(heights, from + way * result) > heights[from]
+  claim tips_at(levels, from, way, result)
 
-  for distance in 0..heights.size {
-    invariant level(heights, from + way * distance) >= heights[from]
-    invariant distance < 2 or level(heights, from + way * distance) > heights[from]
-
-    if drops_after(heights, from, side, distance) { return distance }
+  for distance in 0..levels.size - 1 {
+    if drops(levels, from + side.sign * distance, side) { return distance }
   }
 
-  panic("a height that has risen must drop again within one turn")
+  panic("within one turn, it must drop into the same dip again")
 }
 
-pub fn find(heights: [Height]) -> List<Pose> {
+pub fn find(levels: [Height]) -> List<Pose> {
   // Only stable poses are listed, and none is left out.
-  claim every pose in result { is_dip(heights, pose.step) }
-  claim every step in 0..heights.size {
-    if is_dip(heights, step) {
+  claim every pose in result { is_dip(levels, pose.step) }
+  claim every step in 0..levels.size - 1 {
+    if is_dip(levels, step) {
       any pose in result { pose.step == step }
     }
   }
@@ -96,37 +107,36 @@ pub fn find(heights: [Height]) -> List<Pose> {
   // They are in rolling order, and no dip is listed twice, even by two steps that are neighbors.
   claim every later in 0..result.size {
     every earlier in 0..later {
-      2 <= result[later].step - result[earlier].step <= heights.size - 2
+      2 <= result[later].step - result[earlier].step <= (levels.size - 1) - 2
     }
   }
 
   claim every pose in result {
-    tips_at(heights, pose.step, -1, pose.left_reach)
-      and tips_at(heights, pose.step, 1, pose.right_reach)
+    tips_at(levels, pose.step, -1, pose.left_reach)
+      and tips_at(levels, pose.step, 1, pose.right_reach)
   }
 
   // Nobody is told that the shape will stay where it could roll downhill, or be tipped without
   // being lifted.
   claim every pose in result {
-    level(heights, pose.step - 1) >= level(heights, pose.step)
-      and level(heights, pose.step + 1) >= level(heights, pose.step)
+    climb(levels, pose.step, -1) >= 0 and climb(levels, pose.step, 1) >= 0
   }
 
   claim every pose in result {
-    level(heights, pose.step - pose.left_reach) > level(heights, pose.step)
-      and level(heights, pose.step + pose.right_reach) > level(heights, pose.step)
+    (any done in 0..pose.left_reach { climb(levels, pose.step - done, -1) > 0 })
+      and any done in 0..pose.right_reach { climb(levels, pose.step + done, 1) > 0 }
   }
 
   var poses = List<Pose>()
-  for step in 0..heights.size {
-    invariant every pose in poses { pose.step < step and is_dip(heights, pose.step) }
+  for step in 0..levels.size - 1 {
+    invariant every pose in poses { pose.step < step and is_dip(levels, pose.step) }
     invariant every later in 0..poses.size {
       every earlier in 0..later { poses[earlier].step < poses[later].step }
     }
 
-    if is_stable(heights, step) {
-      left_reach = steps_to_tip(heights, step, :left)
-      right_reach = steps_to_tip(heights, step, :right)
+    if is_stable(levels, step) {
+      left_reach = steps_to_tip(levels, step, :left)
+      right_reach = steps_to_tip(levels, step, :right)
       poses.push(Pose { step, left_reach, right_reach })
     }
   }

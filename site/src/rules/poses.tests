@@ -1,5 +1,7 @@
-fn poses_of(levels: [Int]) -> List<(Int, Int, Int)> {
-  heights = levels.filter_map(level => Height.of(F64(level)))
+// The next turn starts lower than this one by `fall`.
+fn poses_of(levels: [Int], fall: Int = 0) -> List<(Int, Int, Int)> {
+  ends = levels.map(level => level) + levels[..min(1, levels.size)].map(first => first - fall)
+  heights = ends.filter_map(level => Height.of(F64(level)))
   find(heights).map(pose => (pose.step, pose.left_reach, pose.right_reach))
 }
 
@@ -19,11 +21,23 @@ test "a wheel has no stable pose, and nor has a level stretch or a ledge" {
   expect poses_of([5, 3, 3, 1, 4]) == [(3, 3, 2)]
 }
 
+test "on a slope, the step between the two ends of the list is neither a dip nor a crest" {
+  expect poses_of([8, 6, 4, 2], fall: 8).is_empty()
+  expect poses_of([2, 4, 6, 8], fall: -8).is_empty()
+  expect poses_of([8, 5, 6, 3], fall: 6) == [(1, 3, 1)]
+  expect poses_of([8, 9, 6, 3], fall: 6) == [(0, 3, 1)]
+}
+
 type Level = Int where 0 <= it <= 4
 
-test "starting the turn a step later finds the same poses" (first: Level, rest: List<Level>) {
+test "starting the turn a step later finds the same poses" (
+  first: Level,
+  rest: List<Level>,
+  drop: Level,
+) {
+  fall = each(0, Int(drop), -drop)
   others = rest.map(level => Int(level))
-  shifted = poses_of(others + [Int(first)])
+  shifted = poses_of(others + [first - fall], fall: fall)
     .map(((step, left, right)) => ((step + 1) % (rest.size + 1), left, right))
-  expect shifted.sorted() == poses_of([Int(first)] + others)
+  expect shifted.sorted() == poses_of([Int(first)] + others, fall: fall)
 }

@@ -66,7 +66,7 @@ fn standing_verdict(roll: Roll, home: Pose, stance: Str) -> Verdict {
     }
   }
 
-  if rocking.is_planted(roll.outline, home.step) {
+  if rocking.is_planted(roll.outline, home.step, roll.site.along) {
     return Verdict { tone: :fair, headline: "It stands {stance}, but won’t sway.", detail }
   }
 

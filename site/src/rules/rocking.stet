@@ -2,6 +2,7 @@
 import ./curve
 import ./poses { Pose, Side }
 import ./rolling { Roll, gravity, step_radians }
+import ./siting { Along }
 
 // Speed fades at this rate each second. Real ground varies too much to know, so it's set by eye.
 const drag = 0.4
@@ -16,14 +17,18 @@ pub data Motion { step: F64, speed: F64 = 0.0 }
 
 // The distance that turns the piece's rate of turning into its speed.
 fn arm(roll: Roll, step: Int) -> F64 {
-  (height, slope) = (height_between(roll, F64(step) + 0.5), roll.slope(step))
-  (roll.gyration_squared + height * height + slope * slope).sqrt()
+  (height, setback) = (height_midway(roll, step), roll.setback(step))
+  (roll.gyration_squared + height * height + setback * setback).sqrt()
 }
 
-// To the motion, the height runs straight from each step to the next.
-fn height_between(roll: Roll, step: F64) -> F64 {
+fn height_midway(roll: Roll, step: Int) -> F64 {
+  roll.heights[step.floor_mod(rolling.steps)] + roll.setback(step) * 0.5 * step_radians
+}
+
+// To the motion, the level runs straight from each step to the next.
+fn level_between(roll: Roll, step: F64) -> F64 {
   whole = step.floor().to_int_clamped()
-  poses.height_at(roll.heights, whole) + roll.slope(whole) * (step - F64(whole)) * step_radians
+  roll.level(whole) + roll.lever(whole) * (step - F64(whole)) * step_radians
 }
 
 pub fn Motion.after(self, roll: Roll, seconds: F64) -> Motion {
@@ -35,13 +40,13 @@ pub fn Motion.after(self, roll: Roll, seconds: F64) -> Motion {
 
 fn Motion.tick(edit self, roll: Roll, seconds: F64) {
   (from, start) = (@interval(), @step)
-  highest = height_between(roll, @step) + @speed * @speed / (2.0 * gravity)
-  @speed -= (gravity * roll.slope(from) / arm(roll, from) + drag * @speed) * seconds
+  highest = level_between(roll, @step) + @speed * @speed / (2.0 * gravity)
+  @speed -= (gravity * roll.lever(from) / arm(roll, from) + drag * @speed) * seconds
   @step += @speed / arm(roll, from) * seconds / step_radians
   @speed *= kept_on_landing(roll, from, @interval())
 
-  // A tick keeps to its first slope even if it passes onto a steeper one, which would add energy.
-  spare = highest - height_between(roll, @step)
+  // A tick keeps to its first lever even if it passes onto a longer one, which would add energy.
+  spare = highest - level_between(roll, @step)
   if spare < 0.0 {
     self = Motion { step: start }
   } else {
@@ -57,19 +62,19 @@ fn Motion.interval(self) -> Int {
 // When a flat side slaps down, the contact jumps, and only the angular momentum about the new
 // contact is kept. On a curve the contact doesn't jump, and this is 1.
 fn kept_on_landing(roll: Roll, from: Int, to: Int) -> F64 {
-  (before, after) = (roll.slope(from), roll.slope(to))
-  level = roll.gyration_squared + height_between(roll, F64(to) + 0.5).powi(2)
-  max(0.0, (level + before * after) / ((level + before * before) * (level + after * after)).sqrt())
+  (before, after) = (roll.setback(from), roll.setback(to))
+  base = roll.gyration_squared + height_midway(roll, to).powi(2)
+  max(0.0, (base + before * after) / ((base + before * before) * (base + after * after)).sqrt())
 }
 
 // Where the piece has come to rest, once it moves too little to see.
 pub fn Motion.settled(self, roll: Roll) -> Motion? {
   nearest = @step.round().to_int_clamped()
-  is_resting = roll.poses.is_empty() or poses.is_stable(roll.heights, nearest)
+  is_resting = roll.poses.is_empty() or poses.is_stable(roll.levels, nearest)
 
   // A flat side chatters by as much speed as it gains in a tick.
   chatter =
-    gravity * (roll.slope(nearest) - roll.slope(nearest - 1)) / arm(roll, nearest) * tick_seconds
+    gravity * (roll.lever(nearest) - roll.lever(nearest - 1)) / arm(roll, nearest) * tick_seconds
   if is_resting and @speed.abs() < 5.0 + chatter { Motion { step: F64(nearest) } } else { none }
 }
 
@@ -98,20 +103,21 @@ pub fn Motion.nudged(self, roll: Roll, side: Side) -> Motion {
 }
 
 fn lift_at(roll: Roll, pose: Pose, side: Side, distance: Int) -> F64 {
-  poses.height_at(roll.heights, pose.step + side.sign * distance) - roll.heights[pose.step]
+  roll.level(pose.step + side.sign * distance) - roll.level(pose.step)
 }
 
 fn speed_from_fall(drop: F64) -> F64 { (2.0 * gravity * drop).sqrt() }
 
 // Whether the piece stands on a flat side or on two feet, and so can't sway.
-pub fn is_planted(outline: [curve.Span], step: Int) -> Bool {
-  jump = rolling.contact(outline, F64(step + 1)) - rolling.contact(outline, F64(step - 1))
+pub fn is_planted(outline: [curve.Span], step: Int, along: Along) -> Bool {
+  jump =
+    rolling.contact(outline, F64(step + 1), along) - rolling.contact(outline, F64(step - 1), along)
   jump.length() > 35.0
 }
 
 // The seconds that one sway takes, there and back. A pose with little room gets a smaller sway.
 pub fn period(roll: Roll, pose: Pose) -> F64? {
-  if is_planted(roll.outline, pose.step) { return none }
+  if is_planted(roll.outline, pose.step, roll.site.along) { return none }
   lift =
     try Side.all.map(side => lift_at(roll, pose, side, min(sway_steps, pose.reach(side) / 2))).min()
   if lift <= 0.0 { return none }

@@ -3,7 +3,7 @@ import ./design { Design }
 import ./editing
 import ./plain
 import ./presets { Preset }
-import ./samples { corner, half_disc, slab, weight_at }
+import ./samples { corner, half_disc, post, slab, weight_at }
 import ./sketches { sketch }
 
 test "a slab rests on each of its four sides, and tips over its corners" {
@@ -80,5 +80,75 @@ test "any piece has the mass, and the heights all the way round, of a plain mode
   for step in Int(seed) % 31..3600 by 31 {
     lean = F64(step) / 10.0 - 180.0
     expect rolled.heights[step].is_near(plain.height(outline, weighed.center, lean), 0.05)
+  }
+}
+
+fn leans_on(piece: Sculpture, along: Along) -> List<F64> {
+  roll(piece, site: Site { along }).poses.map(pose => lean_at(F64(pose.step)))
+}
+
+test "a slope along moves the tern's poses, which are measured from plumb" {
+  expect leans_on(Preset.tern.piece(), 20) == [-119.4, 16.7, 174.6]
+  expect leans_on(Preset.tern.piece(), -20) == [-123.4, -3.7, 170.6]
+}
+
+test "a post on a slope has just its four poses, and its center is as far from the ground as ever" {
+  expect leans_on(Sculpture(post(400)), 50) == [-175.0, -85.0, 5.0, 95.0]
+  rolled = roll(Sculpture(post(400)), site: Site { along: 50 })
+  expect rolled.heights[1850].is_near(1000.0, 0.001)
+
+  // A turn takes it 4.6 m along the ground, and so 4.6 m × sin 5° down.
+  expect (rolled.level(0) - rolled.level(3600)).is_near(400.92, 0.01)
+  expect (rolled.level(-3000) - rolled.level(4200)).is_near(801.83, 0.01)
+}
+
+test "a half disc on a slope leans until its center is over its contact" {
+  // Its center is 424.4 mm from the middle of its curve, so sin(lean) is sin(slope) / 0.4244.
+  expect leans_on(Sculpture(half_disc()), 40) == [-176.0, 9.5]
+  expect leans_on(Sculpture(half_disc()), -30) == [-7.1, 177.0]
+}
+
+test "on any slope, a piece's center rises and falls as a plain model's does" (
+  seed: u16,
+  along: Along,
+) {
+  set_time_limit(120s)
+  piece = sketch(seed)
+  rolled = roll(piece, site: Site { along })
+  (ring, center) =
+    (plain.traced(piece.design.outline, count: 600), plain.weighed(piece.design).center)
+
+  // This goes past the end of the turn. The model's polygon is a little inside the curve.
+  levels = plain.levels(ring, center, 90.0, F64(along) / 10.0, 1800)
+  for done, level in levels {
+    expect (rolled.level(2700 + done) - rolled.level(2700)).is_near(level - levels[0], 0.1)
+  }
+}
+
+// How far the center is to the right of the place that touches the ground, if it's held at a lean.
+fn overhang(ring: [Vector], center: Vector, degrees: F64, slope: F64) -> F64 {
+  (center - plain.touching(ring, degrees, slope)).turned(-degrees.to_radians()).x
+}
+
+test "on any slope, weight turns a piece back to each listed pose, and to no other place" (
+  seed: u16,
+  along: Along,
+) {
+  set_time_limit(120s)
+  piece = sketch(seed)
+  rolled = roll(piece, site: Site { along })
+  (ring, center) =
+    (plain.traced(piece.design.outline, count: 600), plain.weighed(piece.design).center)
+  for step in Int(seed) % 31..3600 by 31 {
+    overs = [step, step + 1].map(
+      end => overhang(ring, center, F64(end) / 10.0 - 180.0, F64(along) / 10.0)
+    )
+    is_drawn_left = rolled.poses.any(pose => (step - pose.step).floor_mod(3600) < pose.right_reach)
+    is_runaway_left = rolled.poses.is_empty() and along < 0
+
+    // The model's contact is only as fine as its places, so it can't judge a piece that's near
+    // balance.
+    if overs.all(over => over < -10.0) { expect is_drawn_left or is_runaway_left }
+    if overs.all(over => over > 10.0) { expect not is_drawn_left and not is_runaway_left }
   }
 }

@@ -2,14 +2,14 @@
 import ./poses { Pose, Side }
 import ./rolling { Roll, gravity }
 
-// People push at about this height, in millimeters, or at the top of a piece that is lower.
+// People push about this far from the ground, in millimeters, or at the top of a lower piece.
 const hand_height = 1200.0
 
 pub data Tip { side: Side, step: Int, degrees: F64, lift: F64, joules: F64, newtons: F64 }
 
 pub fn tip(roll: Roll, pose: Pose, side: Side) -> Tip {
   step = pose.step + side.sign * pose.reach(side)
-  lift = poses.height_at(roll.heights, step) - roll.heights[pose.step]
+  lift = roll.level(step) - roll.level(pose.step)
   Tip {
     side,
     step,
@@ -29,12 +29,12 @@ pub fn easiest(roll: Roll, pose: Pose) -> Tip {
   if left.newtons < right.newtons { left } else { right }
 }
 
-// The hardest level push that it takes to roll the piece slowly through this many steps.
+// The hardest push, parallel to the ground, that it takes to roll slowly through this many steps.
 pub fn push_needed(roll: Roll, from: Int, side: Side, distance: Int) -> F64 {
   var hardest = 0.0
   for done in 0..distance {
     step = from + side.sign * done
-    lever = if side == :right { roll.slope(step) } else { -roll.slope(step - 1) }
+    lever = if side == :right { roll.lever(step) } else { -roll.lever(step - 1) }
     hardest = max(hardest, lever / push_height(roll, step))
   }
 

@@ -1,6 +1,8 @@
 import ./design { Design }
-import ./samples { corner, slab }
+import ./presets { Preset }
+import ./samples { corner, post, slab }
 import ./sculpture { Sculpture }
+import ./siting { Site }
 
 test "a standing slab tips when its center is lifted over a corner" {
   roll = rolling.roll(Sculpture(slab()))
@@ -32,4 +34,26 @@ test "a lying slab takes the same push either way" {
   roll = rolling.roll(Sculpture(slab()))
   lying = roll.poses[1]
   expect tip(roll, lying, :left).newtons.is_near(tip(roll, lying, :right).newtons, 0.001)
+}
+
+test "on a slope, the seed is easier to tip downhill, whichever way that is" {
+  (downhill, uphill) = each((Side.right, Side.left), (Side.left, Side.right))
+  roll = rolling.roll(Preset.seed.piece(), site: Site {
+    along: if downhill == :right { 10 } else { -10 },
+  })
+
+  [pose] = roll.poses else panic("the seed has one pose")
+  expect pose.step == 1800 + 214 * downhill.sign
+  (down, up) = (tip(roll, pose, downhill), tip(roll, pose, uphill))
+  expect down.degrees == 158.6 and down.newtons.is_near(5349.0, 5.0)
+  expect up.degrees == 201.4 and up.newtons.is_near(6035.0, 6.0)
+}
+
+test "a post on a slope is lifted only until its center is straight over a corner" {
+  // The corner is 1,011.2 mm from its center, and 8.53° from its long axis.
+  roll = rolling.roll(Sculpture(post(400)), site: Site { along: 50 })
+  (down, up) = (tip(roll, roll.poses[2], :right), tip(roll, roll.poses[2], :left))
+  expect down.degrees == 3.5 and down.lift.is_near(1.92, 0.01) and down.newtons.is_near(946.0, 0.5)
+  expect up.degrees == 13.5 and up.lift.is_near(28.07, 0.01)
+  expect face_newtons(roll, roll.poses[2]).is_near(3080.0, 0.5)
 }

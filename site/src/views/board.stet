@@ -78,7 +78,7 @@ view Paper() {
 // Where the ground lies when the piece is in its most upright pose.
 view GroundLine() {
   home = studio.roll.home() else return
-  contact = rolling.contact(studio.roll.outline, F64(home.step))
+  contact = rolling.contact(studio.roll.outline, F64(home.step), 0)
 
   <g
     id="ground-line"

@@ -38,7 +38,7 @@ view Scene() {
 
   live plate = figures.plate_path(studio.piece.design)
   live center = Vector { x: studio.roll.travel(sway.step), y: studio.roll.height(sway.step) }
-  live contact = (rolling.contact(studio.roll.outline, sway.step) - studio.roll.center).dot(
+  live contact = (rolling.contact(studio.roll.outline, sway.step, 0) - studio.roll.center).dot(
     rolling.right_at(sway.step)
   )
   live camera = @center.x - @center.x.clamp(-slack, slack)

@@ -1,0 +1,12 @@
+// Where the piece will stand. It's no part of a design.
+import json { Json }
+
+// Slopes are in tenths of a degree, as a roll's steps are.
+pub const most_slope = 50
+
+// The ground falls to the right by this much, or to the left if it's negative.
+pub type Along = Int where -most_slope <= it <= most_slope
+
+pub data Site is Json { along: Along = 0 }
+
+pub fn radians(slope: Int) -> F64 { (F64(slope) / 10.0).to_radians() }
