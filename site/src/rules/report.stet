@@ -41,11 +41,9 @@ pub fn verdict(roll: Roll) -> Verdict {
       and result.detail.starts_with("It takes {effort(lightest_push(roll, home))},")
   }
 
-  home = roll.home() else return poor(
-    "It has no stable pose.",
-    "It rolls like a wheel. Cut a hole or hide a weight.",
-  )
+  claim if roll.site.along != 0 { not result.headline.starts_with("It always comes back") }
 
+  home = roll.home() else return restless(roll)
   lean = rolling.lean_at(F64(home.step))
   if lean.abs() > most_lean {
     advice = "Widen the base, or cut steel from the top."
@@ -55,10 +53,23 @@ pub fn verdict(roll: Roll) -> Verdict {
   standing_verdict(roll, home, if lean == 0.0 { "upright" } else { "leaning {figures.lean(lean)}" })
 }
 
+fn restless(roll: Roll) -> Verdict {
+  if roll.site.along == 0 {
+    return poor("It has no stable pose.", "It rolls like a wheel. Cut a hole or hide a weight.")
+  }
+
+  poor(
+    "It rolls away downhill.",
+    "It can’t rest on this slope. Flatten its base, or hide more weight low down.",
+  )
+}
+
 fn standing_verdict(roll: Roll, home: Pose, stance: Str) -> Verdict {
   if warning(roll, home) is some(danger) { return danger }
   detail = both_pushes(roll, home)
-  if roll.poses.size == 1 {
+
+  // On a slope, a piece that has gone over comes to the same pose a turn away, if it stops at all.
+  if roll.poses.size == 1 and roll.site.along == 0 {
     return Verdict {
       tone: :good,
       headline: "It always comes back, {stance}.",

@@ -2,12 +2,18 @@ import ./curve
 import ./design { Design }
 import ./plain
 import ./presets { Preset }
-import ./samples { box, corner, half_disc, keel_block, mirrored, post, regular, slab, weight_at }
+import ./samples {
+  box, corner, half_disc, keel_block, mirrored, post, regular, slab, weight_at, weighted_disc,
+}
 import ./sculpture { Sculpture }
+import ./siting { Site }
 import ./sketches { sketch }
 
-fn verdict_on(drawn: Design) -> Verdict { verdict(rolling.roll(Sculpture(drawn))) }
-fn headline(drawn: Design) -> Text { verdict_on(drawn).headline }
+fn verdict_on(drawn: Design, site: Site = Site {}) -> Verdict {
+  verdict(rolling.roll(Sculpture(drawn), site: site))
+}
+
+fn headline(drawn: Design, site: Site = Site {}) -> Text { verdict_on(drawn, site: site).headline }
 
 test "each kind of shape gets its own verdict" {
   expect headline(half_disc()) == "It sways and comes back, upright."
@@ -149,6 +155,38 @@ test "the shortest flat that can be drawn stops a rocker from swaying" {
   rim = half_disc().outline
   flatted = Design { outline: rim[..3] + [corner(-20, -1000), corner(20, -1000)] + rim[3..] }
   expect headline(flatted) == "It stands upright, but won’t sway."
+}
+
+test "on a slope along, the seed's one pose is judged like any other" {
+  (along, side) = each((10, "right"), (-10, "left"))
+  said = verdict_on(Preset.seed.design(), site: Site { along })
+  expect said.tone == :good and said.headline == "It sways and comes back, leaning 21.4° {side}."
+  expect said.detail.contains("5,349 N, about 14 adults, to tip it 158.6° to the {side}.")
+  expect not said.detail.contains("one resting pose")
+
+  steep = verdict_on(Preset.seed.design(), site: Site { along: 5 * along })
+  expect steep.tone == :poor and steep.headline == "It won’t stand up."
+  expect steep.detail.starts_with("Its nearest rest is 56.3° {side}.")
+}
+
+test "a post leans with the ground, and is lighter to tip downhill" {
+  sloping = Site { along: 50 }
+  expect headline(post(400), site: sloping) == "It stands leaning 5.0° right, but won’t sway."
+  expect verdict_on(post(400), site: sloping).detail.starts_with(
+    "It takes 946 N, about 3 adults, to tip it 3.5° to the right, and 3,080 N, about 8 adults,"
+  )
+  expect verdict_on(post(150), site: sloping) == Verdict {
+    tone: :poor,
+    headline: "One person could tip it over.",
+    detail: "It tips if it’s rolled 3.5° to the right, which takes 355 N: about 1 adult.",
+  }
+}
+
+test "a disc with too little weight for the slope rolls away" {
+  site = Site { along: each(20, -20) }
+  expect rolling.roll(Sculpture(weighted_disc()), site: site).poses.is_empty()
+  said = verdict_on(weighted_disc(), site: site)
+  expect said.tone == :poor and said.headline == "It rolls away downhill."
 }
 
 expect [100.0, 101.0, 400.0, 401.0].map(pushers) == ["a child", "1 adult", "1 adult", "2 adults"]

@@ -70,7 +70,8 @@ fn kept_on_landing(roll: Roll, from: Int, to: Int) -> F64 {
 // Where the piece has come to rest, once it moves too little to see.
 pub fn Motion.settled(self, roll: Roll) -> Motion? {
   nearest = @step.round().to_int_clamped()
-  is_resting = roll.poses.is_empty() or poses.is_stable(roll.levels, nearest)
+  is_wheel_on_level = roll.poses.is_empty() and roll.site.along == 0
+  is_resting = is_wheel_on_level or poses.is_stable(roll.levels, nearest)
 
   // A flat side chatters by as much speed as it gains in a tick.
   chatter =

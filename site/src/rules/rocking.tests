@@ -1,8 +1,9 @@
 import random
 import ./design { Design }
 import ./plane { Point }
-import ./samples { box, corner, half_disc, mirrored, slab }
+import ./samples { box, corner, half_disc, mirrored, post, slab, weighted_disc }
 import ./sculpture { Sculpture }
+import ./siting { Site }
 import ./sketches { sketch }
 
 fn resting_step(roll: Roll, start: Motion) -> F64? {
@@ -24,6 +25,30 @@ test "a half disc sways with the textbook's period" {
   // The moving piece keeps the same time: it passes upright at five quarters of a period.
   released = Motion { step: 1850.0 }
   expect released.after(roll, 3.08).step > 1800.0 and released.after(roll, 3.2).step < 1800.0
+}
+
+test "on a slope, it sways more slowly" {
+  // At 11.85° from plumb and 6.85° from the ground, its center is 580.8 mm from the contact, and
+  // its radius of gyration is 565.6 mm. 2π √((580.8² + 565.6²) / (g × 424.4 × cos 11.85°)) is 2.524
+  // s.
+  roll = rolling.roll(Sculpture(half_disc()), site: Site { along: each(50, -50) })
+  home = roll.home() else panic("a half disc rests")
+  expect period(roll, home) is some(seconds) and seconds.is_near(2.524, 0.01)
+  expect resting_step(roll, Motion { step: 1800.0 }) == F64(home.step)
+}
+
+test "a post on a slope stands on its flat, and falls downhill from just past plumb over its corner" {
+  roll = rolling.roll(Sculpture(post(400)), site: Site { along: 50 })
+  expect period(roll, roll.poses[2]) is none
+  expect resting_step(roll, Motion { step: 1880.0 }) == 1850.0
+  expect resting_step(roll, Motion { step: 1890.0 }) == 2750.0
+}
+
+test "a disc with no pose doesn't settle on a slope, however slowly it starts" {
+  along = each(20, -20)
+  roll = rolling.roll(Sculpture(weighted_disc()), site: Site { along })
+  expect resting_step(roll, Motion { step: 1800.0 }) is none
+  expect (Motion { step: 1800.0 }.after(roll, 10.0).step - 1800.0) * F64(along) > 0.0
 }
 
 test "a slab returns from just short of its tipping point, and falls from just past it" {
@@ -55,10 +80,17 @@ test "a nudge has the energy to sway a half disc by 12°" {
   expect (nudged.speed * nudged.speed / (2.0 * 9810.0)).is_near(9.27, 0.01)
 }
 
-test "seen from behind, a piece has the same poses and sways in the same time" (seed: u16) {
+fn from_both_sides(piece: Sculpture, along: Along) -> (Roll, Roll) {
+  behind = Sculpture(mirrored(piece.design))
+  (rolling.roll(piece, site: Site { along }), rolling.roll(behind, site: Site { along: -along }))
+}
+
+test "seen from behind, a piece has the same poses and sways in the same time" (
+  seed: u16,
+  along: Along,
+) {
   set_time_limit(120s)
-  piece = sketch(seed)
-  (front, back) = (rolling.roll(piece), rolling.roll(Sculpture(mirrored(piece.design))))
+  (front, back) = from_both_sides(sketch(seed), each(0, along))
   expect back.poses.size == front.poses.size
   for pose in front.poses {
     twin = Pose {
@@ -72,10 +104,13 @@ test "seen from behind, a piece has the same poses and sways in the same time" (
   }
 }
 
-test "seen from behind, a nudged piece moves in the same way" (seed: u16, side: Side) {
+test "seen from behind, a nudged piece moves in the same way" (
+  seed: u16,
+  side: Side,
+  along: Along,
+) {
   set_time_limit(120s)
-  piece = sketch(seed)
-  (front, back) = (rolling.roll(piece), rolling.roll(Sculpture(mirrored(piece.design))))
+  (front, back) = from_both_sides(sketch(seed), each(0, along))
   for pose in front.poses {
     seen = Motion { step: F64(pose.step) }.nudged(front, side).after(front, 0.5)
     twin = Motion { step: F64(3600 - pose.step) }.nudged(
@@ -97,15 +132,30 @@ test "one nudge never tips a resting piece" {
   }
 }
 
-test "a nudge has too little energy to reach the tipping point on either side" (seed: u16) {
+test "nor does it on any slope" (seed: u16, along: Along, side: Side) {
   set_time_limit(120s)
-  roll = rolling.roll(sketch(seed))
+  roll = rolling.roll(sketch(seed), site: Site { along })
+  for pose in roll.poses {
+    var motion = Motion { step: F64(pose.step) }.nudged(roll, side)
+    for _ in 0..40 {
+      motion = motion.after(roll, 0.1)
+      expect F64(pose.step - pose.left_reach) < motion.step < F64(pose.step + pose.right_reach)
+    }
+  }
+}
+
+test "a nudge has too little energy to reach the tipping point on either side" (
+  seed: u16,
+  along: Along,
+) {
+  set_time_limit(120s)
+  roll = rolling.roll(sketch(seed), site: Site { along: each(0, along) })
   for pose in roll.poses {
     crests = [pose.step - pose.left_reach, pose.step + pose.right_reach]
     for side in Side.all {
       speed = Motion { step: F64(pose.step) }.nudged(roll, side).speed
-      highest = roll.heights[pose.step] + speed * speed / (2.0 * 9810.0)
-      expect crests.all(crest => highest < roll.heights[crest.floor_mod(3600)])
+      highest = roll.level(pose.step) + speed * speed / (2.0 * 9810.0)
+      expect crests.all(crest => highest < roll.level(crest))
     }
   }
 }
@@ -113,13 +163,13 @@ test "a nudge has too little energy to reach the tipping point on either side" (
 // How high the center of mass could climb with all of the piece's energy.
 fn highest_reach(roll: Roll, motion: Motion) -> F64 {
   (whole, part) = (motion.step.floor().to_int_clamped(), motion.step - motion.step.floor())
-  (low, high) = (roll.heights[whole.floor_mod(3600)], roll.heights[(whole + 1).floor_mod(3600)])
+  (low, high) = (roll.level(whole), roll.level(whole + 1))
   low + (high - low) * part + motion.speed * motion.speed / (2.0 * 9810.0)
 }
 
-test "a piece never gains energy as it moves" (seed: u16, offset: i8, speed: i8) {
+test "a piece never gains energy as it moves" (seed: u16, offset: i8, speed: i8, along: Along) {
   set_time_limit(120s)
-  roll = rolling.roll(sketch(seed))
+  roll = rolling.roll(sketch(seed), site: Site { along: each(0, along) })
   for pose in roll.poses {
     var motion = Motion { step: F64(pose.step) + F64(offset) / 8.0, speed: F64(speed) }
     for _ in 0..300 {

@@ -43,6 +43,15 @@ pub fn half_disc() -> Design {
   Design { outline, thickness: 100 }
 }
 
+// A weight puts its center of mass only a little below its middle.
+pub fn weighted_disc() -> Design {
+  Design {
+    outline: [smooth(0, -800), smooth(800, 0), smooth(0, 800), smooth(-800, 0)],
+    weights: [weight_at(0, -500, 200)],
+    thickness: 200,
+  }
+}
+
 // It's 1 m tall, on a foot that runs from -900 to 0. Its top is `slant` farther to the right.
 pub fn slanted_block(slant: Coordinate) -> Design {
   Design {
