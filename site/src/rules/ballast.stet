@@ -8,6 +8,7 @@ import ./rocking
 import ./rolling
 import ./room { Spot }
 import ./sculpture { Sculpture, most_weights }
+import ./siting { Along, Site }
 import ./steel
 import ./vector { Vector }
 
@@ -16,7 +17,7 @@ const most_pockets = 4
 // The piece with its ballast. Nothing is added if it already has the lean.
 pub data Plan { piece: Sculpture, added: List<Weight> }
 
-pub fn suggest(piece: Sculpture, step: Int, metal: Metal) -> Plan? {
+pub fn suggest(piece: Sculpture, step: Int, metal: Metal, site: Site = Site {}) -> Plan? {
   claim if result is some(plan) {
     plan.piece.design.weights == piece.design.weights + plan.added
       and Design { ..plan.piece.design, weights: piece.design.weights } == piece.design
@@ -31,20 +32,20 @@ pub fn suggest(piece: Sculpture, step: Int, metal: Metal) -> Plan? {
     plan.added.size <= 4 and every weight in plan.added { weight.metal == metal }
   }
 
-  claim if result is some(plan) { rests_at(plan.piece, step) }
+  claim if result is some(plan) { rests_at(plan.piece, step, site) }
 
   // The wanted lean is in the list of resting poses that the page will show.
   claim if result is some(plan) {
-    any pose in rolling.roll(plan.piece).poses { pose.step == step.floor_mod(3600) }
+    any pose in rolling.roll(plan.piece, site: site).poses { pose.step == step.floor_mod(3600) }
   }
 
   var plan = Plan { piece, added: [] }
-  while not rests_at(plan.piece, step) { plan = try plan.with_next_pocket(step, metal) }
+  while not rests_at(plan.piece, step, site) { plan = try plan.with_next_pocket(step, metal, site) }
 
   // A piece rests as soon as its center is over a flat side at all, where a touch could tip it.
-  while not plan.added.is_empty() and is_near_edge_of_foot(plan.piece, step) {
-    firmer = (copy plan).with_next_pocket(step, metal) else break
-    if not rests_at(firmer.piece, step) { break }
+  while not plan.added.is_empty() and is_near_edge_of_foot(plan.piece, step, site) {
+    firmer = (copy plan).with_next_pocket(step, metal, site) else break
+    if not rests_at(firmer.piece, step, site) { break }
     plan = firmer
   }
 
@@ -58,43 +59,52 @@ pub fn is_short_of_pockets(piece: Sculpture) -> Bool {
   piece.design.weights.size + most_pockets > most_weights
 }
 
-fn Plan.with_next_pocket(take self, step: Int, metal: Metal) -> Plan? {
+fn Plan.with_next_pocket(take self, step: Int, metal: Metal, site: Site) -> Plan? {
   if @added.size == most_pockets or @piece.design.weights.size == most_weights { return none }
-  weight = try next_weight(@piece, step, metal)
+  weight = try next_weight(@piece, step, metal, site)
   drawn = Design { ..@piece.design, weights: @piece.design.weights + [weight] }
   piece = Sculpture(drawn) catch flaw { panic("a proposed pocket must fit: {flaw.message}") }
   Plan { piece, added: @added + [weight] }
 }
 
 // Whether the center of mass is over a millimeter short of where it should be on a flat side.
-fn is_near_edge_of_foot(piece: Sculpture, step: Int) -> Bool {
-  balance = Balance(piece.design, step)
-  rocking.is_planted(balance.outline, step, 0) and balance.shortfall().abs() > balance.moments.area
+fn is_near_edge_of_foot(piece: Sculpture, step: Int, site: Site) -> Bool {
+  balance = Balance(piece.design, step, site.along)
+  rocking.is_planted(balance.outline, step, site.along)
+    and balance.shortfall().abs() > balance.moments.area
 }
 
-fn rests_at(piece: Sculpture, step: Int) -> Bool {
-  claim result == any pose in rolling.roll(piece).poses { pose.step == step.floor_mod(3600) }
+fn rests_at(piece: Sculpture, step: Int, site: Site) -> Bool {
+  claim result
+    == any pose in rolling.roll(piece, site: site).poses { pose.step == step.floor_mod(3600) }
 
-  poses.is_stable(rolling.roll(piece).levels, step)
+  poses.is_stable(rolling.roll(piece, site: site).levels, step)
 }
 
 // The piece as it's held at the wanted lean. `pivot` is where its center of mass has to come to,
-// measured along the ground in the direction `right`.
-data Balance { outline: List<Span>, moments: Moments, step: F64, right: Vector, pivot: F64 }
+// measured in the level direction `right`.
+data Balance {
+  outline: List<Span>,
+  moments: Moments,
+  step: F64,
+  along: Along,
+  right: Vector,
+  pivot: F64,
+}
 
-fn Balance.new(drawn: Design, step: Int) -> Balance {
+fn Balance.new(drawn: Design, step: Int, along: Along) -> Balance {
   (outline, moments, at) = (curve.spans(drawn.outline), mass.of_design(drawn), F64(step))
   right = rolling.right_at(at)
-  var pivot = rolling.contact(outline, at, 0).dot(right)
-  if rocking.is_planted(outline, step, 0) {
+  var pivot = rolling.contact(outline, at, along).dot(right)
+  if rocking.is_planted(outline, step, along) {
     // On a flat side, it's enough for the center of mass to be well in from each end.
-    heel = rolling.contact(outline, at - 1.0, 0).dot(right)
-    toe = rolling.contact(outline, at + 1.0, 0).dot(right)
+    heel = rolling.contact(outline, at - 1.0, along).dot(right)
+    toe = rolling.contact(outline, at + 1.0, along).dot(right)
     inset = (toe - heel) / 10.0
     pivot = moments.center().dot(right).clamp(heel + inset, toe - inset)
   }
 
-  Balance { outline, moments, step: at, right, pivot }
+  Balance { outline, moments, step: at, along, right, pivot }
 }
 
 // The moment about the pivot that ballast still has to supply.
@@ -108,10 +118,10 @@ fn Balance.share(self, weight: Weight) -> F64 {
 }
 
 // The lightest pocket that finishes the job, or else the one that does the most toward it.
-fn next_weight(piece: Sculpture, step: Int, metal: Metal) -> Weight? {
+fn next_weight(piece: Sculpture, step: Int, metal: Metal, site: Site) -> Weight? {
   claim if result is some(weight) { weight.metal == metal }
 
-  balance = Balance(piece.design, step)
+  balance = Balance(piece.design, step, site.along)
   largest = room.spots(piece).map(spot => largest_at(spot, metal))
   finishing = largest
     .filter(weight => balance.share(weight) >= 1.0)
@@ -139,8 +149,12 @@ fn Balance.trimmed(self, weight: Weight) -> Weight {
 // A weight that's high up can balance the piece and yet leave it top-heavy.
 fn Balance.holds_with(self, weight: Weight) -> Bool {
   center = (@moments + mass.of_weight(weight)).center()
-  here = rolling.height_of(@outline, center, @step, 0)
-  [-1.0, 1.0].all(offset => rolling.height_of(@outline, center, @step + offset, 0) > here)
+  here = rolling.height_of(@outline, center, @step, @along)
+  [-1.0, 1.0].all(offset => {
+    there = rolling.height_of(@outline, center, @step + offset, @along)
+    rolling.level_of(there, offset * rolling.stride(here, there), @along)
+      > rolling.level_of(here, 0.0, @along)
+  })
 }
 
 fn fits(piece: Sculpture, weight: Weight) -> Bool {

@@ -17,6 +17,29 @@ test "ballast for a half disc puts its center of mass under the center of its cu
   expect center.x.atan2(-center.y).to_degrees().is_near(F64(lean), 0.05)
 }
 
+test "on a slope, it puts the center straight over the contact, at a lean from plumb" {
+  (lean, along) = each((0, 10), (0, -25), (8, 50), (-4, 7))
+  plan = suggest(Sculpture(half_disc()), rolling.step_at(lean), :tungsten, site: Site { along })
+    else panic("no plan")
+
+  // The contact is 1 m × sin(slope) uphill of the middle of the curve.
+  center = plain.weighed(plan.piece.design).center.turned(-F64(lean).to_radians())
+  expect center.x.is_near(-1000.0 * (F64(along) / 10.0).to_radians().sin(), 0.5)
+}
+
+test "a flat side gives only the slope's own lean, with ballast if the slope would tip it" {
+  sloping = Site { along: 50 }
+  expect suggest(Sculpture(slab()), rolling.upright, :tungsten, site: sloping) is none
+  expect suggest(Sculpture(slab()), rolling.step_at(5), :lead, site: sloping)?.added.size == 0
+
+  // This block stands on level ground. The search aims a tenth of the way in from its toe.
+  block = Sculpture(slanted_block(850))
+  plan = suggest(block, rolling.step_at(5), :tungsten, site: sloping) else panic("no plan")
+  from_toe = plain.weighed(plan.piece.design).center - Vector { y: -500.0 }
+  expect rests_at(block, rolling.upright, Site {}) and not plan.added.is_empty()
+  expect from_toe.turned((-5.0).to_radians()).x < -45.0
+}
+
 test "one small pocket, far out, is preferred to a large one" {
   // At the tip, some 880 mm out, 2° takes 26,400 mm² of steel, which is 85 mm of tungsten's radius.
   plan = suggest(Sculpture(half_disc()), rolling.step_at(2), :tungsten) else panic("no plan")
@@ -51,6 +74,7 @@ test "ballast is found for a piece that takes all four pockets" {
 // The search is greedy and may miss on other pieces, but a change shouldn't make it miss on these.
 test "ballast is found for a lean that one pocket is known to give" {
   set_time_limit(120s)
+  site = Site { along: each(0, 13, -50) }
   var rng = random.new(1), tried = 0
   for seed in 0..100 {
     piece = sketch(seed)
@@ -58,10 +82,10 @@ test "ballast is found for a lean that one pocket is known to give" {
     metal = Metal.all[seed % 2]
     planted = Weight { at: spot.at, radius: min(spot.radius * 2 / 3, 300), metal }
     ballasted = Sculpture(Design { ..piece.design, weights: piece.design.weights + [planted] })
-    home = rolling.roll(ballasted).home() else continue
-    if rests_at(piece, home.step) { continue }
+    home = rolling.roll(ballasted, site: site).home() else continue
+    if rests_at(piece, home.step, site) { continue }
     tried += 1
-    expect suggest(piece, home.step, metal) is not none
+    expect suggest(piece, home.step, metal, site: site) is not none
   }
 
   expect tried >= 50
@@ -71,7 +95,7 @@ test "a slanted block that overhangs its foot is brought back over it" {
   plan = suggest(Sculpture(slanted_block(950)), rolling.upright, :tungsten) else panic("no plan")
 
   // The search aims a tenth of the way in along the 900 mm foot.
-  expect Balance(slanted_block(950), rolling.upright).pivot.is_near(-90.0, 0.001)
+  expect Balance(slanted_block(950), rolling.upright, 0).pivot.is_near(-90.0, 0.001)
   expect plan.added.size > 0 and plain.weighed(plan.piece.design).center.x < 0.0
 }
 
@@ -147,6 +171,23 @@ test "so there is in any piece, at any lean, in either metal" (
   set_time_limit(120s)
   plan = suggest(sketch(seed), rolling.step_at(lean), metal) else return
   expect is_well_covered(plan.piece.design)
+}
+
+test "and on any slope, where it leaves the center lowest at the wanted lean" (
+  seed: u16,
+  lean: Lean,
+  metal: Metal,
+  along: Along,
+) {
+  set_time_limit(120s)
+  plan = suggest(sketch(seed), rolling.step_at(lean), metal, site: Site { along }) else return
+  drawn = plan.piece.design
+  expect is_well_covered(drawn)
+
+  // The model's polygon can be half a micron inside the curve.
+  (ring, center) = (plain.traced(drawn.outline, count: 2000), plain.weighed(drawn).center)
+  levels = plain.levels(ring, center, F64(lean) - 0.1, F64(along) / 10.0, 3)
+  expect levels[0] > levels[1] - 0.0005 and levels[2] > levels[1] - 0.0005
 }
 
 test "a weight is refused just where the true curves leave it too little steel" (seed: u16) {
