@@ -10,6 +10,7 @@ import ./views/marks { Thumbnail }
 import ./views/model_panel { ModelPanel }
 import ./views/park { Park }
 import ./views/pose_table { PoseTable }
+import ./views/site_panel { SitePanel }
 import ./views/summary { Summary }
 import ./views/workbench { Workbench }
 
@@ -28,6 +29,7 @@ view Page() {
     <div class="bench">
       <div class="column">
         <Workbench/>
+        <SitePanel/>
         <LeanPanel/>
         <ModelPanel/>
       </div>

@@ -2,14 +2,16 @@
 import json
 import test_tabs { BrowserTab, css, open_blank_tab }
 import ./rules/design { Design }
+import ./rules/siting { Site }
 
 // Opens the page on a saved design, without the sway that it usually begins with.
-pub fn open_with(drawn: Design) -> BrowserTab {
+pub fn open_with(drawn: Design, site: Site = Site {}) -> BrowserTab {
   tab = open_blank_tab()
   tab.set_reduced_motion(true)
   tab.resize(1400, 1400)
   tab.visit("/")
   tab.store(:local, "design", json.encode(drawn))
+  if site != Site {} { tab.store(:local, "site", json.encode(site)) }
   tab.reload()
   tab.set_frame_rate(10)
   tab

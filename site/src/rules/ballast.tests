@@ -186,7 +186,8 @@ test "and on any slope, where it leaves the center lowest at the wanted lean" (
 
   // The model's polygon can be half a micron inside the curve.
   (ring, center) = (plain.traced(drawn.outline, count: 2000), plain.weighed(drawn).center)
-  levels = plain.levels(ring, center, F64(lean) - 0.1, F64(along) / 10.0, 3)
+  levels =
+    plain.levels(ring, center, [-0.1, 0.0, 0.1].map(turn => F64(lean) + turn), F64(along) / 10.0)
   expect levels[0] > levels[1] - 0.0005 and levels[2] > levels[1] - 0.0005
 }
 

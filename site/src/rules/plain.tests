@@ -109,12 +109,11 @@ pub fn touching(ring: [Vector], degrees: F64, slope: F64) -> Vector {
   ring.max_by(place => place.dot(down)) else panic("a ring has places")
 }
 
-// The center's level at each tenth of a degree to the right of a lean. The place that touches goes
-// as far down the slope as it goes round the ring.
-pub fn levels(ring: [Vector], center: Vector, from: F64, slope: F64, count: Size) -> List<F64> {
-  var last = touching(ring, from, slope), rolled = 0.0, found = List<F64>()
-  for done in 0..count {
-    degrees = from + F64(done) / 10.0
+// The center's level at each of some closely spaced leans, from left to right. The place that
+// touches goes as far down the slope as it goes round the ring.
+pub fn levels(ring: [Vector], center: Vector, leans: [F64], slope: F64) -> List<F64> {
+  var last = touching(ring, leans[0], slope), rolled = 0.0, found = List<F64>()
+  for degrees in leans {
     foot = touching(ring, degrees, slope)
     rolled += (foot - last).length()
     last = foot

@@ -119,9 +119,10 @@ test "on any slope, a piece's center rises and falls as a plain model's does" (
     (plain.traced(piece.design.outline, count: 600), plain.weighed(piece.design).center)
 
   // This goes past the end of the turn. The model's polygon is a little inside the curve.
-  levels = plain.levels(ring, center, 90.0, F64(along) / 10.0, 1800)
+  levels =
+    plain.levels(ring, center, List.filled_by(360, i => 90.0 + F64(i) / 2.0), F64(along) / 10.0)
   for done, level in levels {
-    expect (rolled.level(2700 + done) - rolled.level(2700)).is_near(level - levels[0], 0.1)
+    expect (rolled.level(2700 + 5 * done) - rolled.level(2700)).is_near(level - levels[0], 0.1)
   }
 }
 

@@ -9,4 +9,15 @@ pub type Along = Int where -most_slope <= it <= most_slope
 
 pub data Site is Json { along: Along = 0 }
 
-pub fn radians(slope: Int) -> F64 { (F64(slope) / 10.0).to_radians() }
+pub fn degrees(slope: Int) -> F64 { F64(slope) / 10.0 }
+pub fn radians(slope: Int) -> F64 { degrees(slope).to_radians() }
+
+pub fn fall_along(along: Along) -> Text {
+  "{degrees(along.abs()).to_fixed(1)}° to the {if along < 0 { "left" } else { "right" }}"
+}
+
+// A site that's all zeros goes without saying.
+pub fn Site.statement(self) -> Text? {
+  if self == Site {} { return none }
+  "Its site has ground that falls {fall_along(@along)}."
+}

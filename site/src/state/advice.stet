@@ -3,6 +3,7 @@ import ../rules/ballast { Plan }
 import ../rules/design { Metal }
 import ../rules/report { Verdict }
 import ../rules/rolling
+import ./grounds
 import ./studio
 import ./sway
 
@@ -10,16 +11,16 @@ pub var lean = 0
 pub var metal = Metal.tungsten
 pub var is_wanted = false
 
-// The plan follows the piece, so it's never stale. The search is too slow to run during a drag.
+// The plan follows the piece and its site, so it's never stale. The search is too slow to run during a drag.
 pub live plan: Plan? = if @is_wanted and not studio.is_dragging {
-  ballast.suggest(studio.piece, rolling.step_at(@lean), @metal)
+  ballast.suggest(studio.piece, rolling.step_at(@lean), @metal, site: grounds.site)
 } else {
   none
 }
 
 // The verdict is about the piece as it is, so the planned pose needs a warning of its own.
 pub live warning: Verdict? = if @plan is some(plan) {
-  report.warning_at(rolling.roll(plan.piece), rolling.step_at(@lean))
+  report.warning_at(rolling.roll(plan.piece, site: grounds.site), rolling.step_at(@lean))
 } else {
   none
 }

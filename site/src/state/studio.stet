@@ -10,6 +10,7 @@ import ../rules/presets { Preset }
 import ../rules/rolling
 import ../rules/sculpture { Sculpture }
 import ../rules/vector { Vector }
+import ./grounds
 
 // `before` is the piece to go back to, and `base` is that with any knot that the press added.
 data Drag { part: Part, from: Vector, before: Sculpture, base: Design }
@@ -41,7 +42,7 @@ var history = History<Desk>.new(max_steps: 200)
 
 pub live piece = @desk.piece
 pub live kept = @desk.kept
-pub live roll = rolling.roll(@piece)
+pub live roll = rolling.roll(@piece, site: grounds.site)
 pub live is_dragging = @drag is not none
 pub live is_saved_unreadable = @saved.is_unreadable
 pub live can_undo = @history.can_undo()

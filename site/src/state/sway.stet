@@ -2,6 +2,7 @@
 import ../rules/poses { Side }
 import ../rules/rocking { Motion }
 import ../rules/rolling
+import ./grounds
 import ./studio
 
 var motion = Motion { step: home_step() }
@@ -18,6 +19,13 @@ task wake {
   restart on studio.piece
 
   @is_moving = true
+}
+
+// The piece is set down afresh on a new slope, since a sudden tilt could throw it over.
+task follow_slope {
+  restart on grounds.along
+
+  stand_up()
 }
 
 // The page opens with a sway, to show what the piece is for.

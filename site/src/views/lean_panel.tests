@@ -6,6 +6,7 @@ import ../rules/plain
 import ../rules/plane { Point }
 import ../rules/presets { Preset }
 import ../rules/samples { half_disc, keel_block, slab, slanted_block, weight_at }
+import ../rules/siting { Site }
 import ../rules/sketches { sketch }
 import ../rules/vector { Vector }
 
@@ -167,4 +168,15 @@ test "a failed search gives the usual remedy unless the piece is full, and the l
 
     if held > 0 { tab.press_in("Weight {held}", "delete") }
   }
+}
+
+test "ballast stands the sloop upright on a slope, and so leans it uphill on level ground" {
+  tab = open_with(Preset.sloop.design(), site: Site { along: 10 })
+  expect lean(tab) == "5.0° right"
+  tab.click("Suggest ballast")
+  expect text_of(tab, "#advice").ends_with("where the board shows gold.")
+  tab.click("Add the ballast")
+  expect tab.texts(css(".pose b")).has("upright")
+  tab.type("Slope along", "0")
+  expect lean(tab).ends_with("° left") and tab.is_visible("Add the ballast")
 }

@@ -4,6 +4,7 @@
 .poor { --tone: var(--tip) }
 
 p { display: grid; margin: 0 }
+#site { margin-top: 0.3rem }
 strong { color: var(--tone); font: 600 1.45rem/1.25 var(--font-heading) }
 
 dl { display: grid; grid-template-columns: repeat(auto-fit, minmax(8rem, 1fr)); gap: 0.5rem; margin: 0.6rem 0 0; padding-top: 0.6rem; border-top: 1px solid var(--border) }

@@ -13,6 +13,9 @@ pub view Summary() {
 
   <section class="panel summary {@verdict.tone.name}" aria-label="How it behaves">
     <p id="verdict"><strong>{@verdict.headline}</strong><span>{unbroken(@verdict.detail)}</span></p>
+    if studio.roll.site.statement() is some(statement) {
+      <p id="site" class="muted">{unbroken(statement)}</p>
+    }
     <dl>
       <Figure name="Size" text="{@meters.x.to_fixed(2)} × {@meters.y.to_fixed(2)} m"/>
       <Figure name="Mass" text={quantity(studio.roll.kilograms, "kg")}/>

@@ -1,0 +1,11 @@
+// The site that the piece is judged on. It's kept apart from the design, and from Undo.
+import storage
+import ../rules/siting { Along, Site }
+
+live saved = storage.slot("site", Site {})
+
+pub live site = @saved.value
+pub live along = @site.along
+pub live is_saved_unreadable = @saved.is_unreadable
+
+pub fn set_along(slope: Along) { @saved.change(it => it.along = slope) }

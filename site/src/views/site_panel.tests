@@ -1,0 +1,96 @@
+import test_tabs { BrowserTab, becomes_true, css, open_tab, wait }
+import ../browsing { lean, open_with, saved_design, text_of }
+import ../rules/design_file
+import ../rules/presets { Preset }
+import ../rules/samples { post, slab }
+import ../rules/siting { Site }
+
+with test_tabs
+
+fn readings(tab: BrowserTab) -> Text { text_of(tab, ".settings b") }
+
+test "the site starts level, and is stated with the verdict only while it isn't" {
+  tab = open_with(Preset.seed.design())
+  expect readings(tab) == "level" and text_of(tab, "#site") == ""
+  tab.type("Slope along", "1")
+  expect readings(tab) == "falls 1.0° to the right"
+  expect text_of(tab, "#site") == "Its site has ground that falls 1.0° to the right."
+  expect text_of(tab, ".good #verdict strong") == "It sways and comes back, leaning 21.4° right."
+  expect lean(tab) == "21.4° right"
+  tab.type("Slope along", "0")
+  expect text_of(tab, "#verdict strong") == "It always comes back, upright."
+  expect text_of(tab, "#site") == ""
+}
+
+test "the slope goes to 5° either way, in steps of 0.1°" {
+  tab = open_with(slab())
+  for (key, reading) in [
+    ("left", "0.1° to the left"), ("home", "5.0° to the left"), ("right", "4.9° to the left"),
+    ("end", "5.0° to the right"),
+  ] {
+    tab.press_in("Slope along", key)
+    expect readings(tab).starts_with("falls {reading}")
+  }
+}
+
+test "the site outlasts a starting shape, Undo and a reload" {
+  tab = open_with(Preset.tern.design())
+  tab.type("Slope along", "2")
+  expect text_of(tab, ".pose b") == "119.4° left | 16.7° right | 174.6° right"
+  tab.type("Slope along", "-2")
+  expect tab.is_disabled("Undo")
+  tab.click("Moon")
+  tab.click("Undo")
+  tab.reload()
+  expect tab.value("Slope along") == "-2" and readings(tab).starts_with("falls 2.0° to the left")
+  expect text_of(tab, ".pose b") == "123.4° left | 3.7° left | 170.6° right"
+}
+
+test "the site is in no file, and opening one leaves it alone" {
+  tab = open_with(Preset.tern.design())
+  for slope in ["0", "3.3"] {
+    tab.type("Slope along", slope)
+    tab.click("Save design")
+    tab.click("Download the SVG")
+  }
+
+  files = tab.downloads().map(file => file.text())
+  expect files.size == 4 and files[..2] == files[2..]
+  tab.add_file("slab.json", "application/json", design_file.write(slab()))
+  tab.type("Open design", "slab.json")
+  expect saved_design(tab) == slab() and lean(tab) == "3.3° right"
+}
+
+test "a post stays standing when the ground swings from one side to the other" {
+  tab = open_with(post(400), site: Site { along: -50 })
+  tab.type("Slope along", "5")
+  wait(3s)
+  expect lean(tab) == "5.0° right"
+  expect text_of(tab, ".pose b") == "175.0° left | 85.0° left | 5.0° right | 95.0° right"
+  expect tab.texts(css(".pose small"))[2] == "center at 1,000 mm"
+  expect tab.texts(css(".tip-right small"))[2] == "946 N · 35 J · lifts 1.9 mm"
+}
+
+test "a saved site that's out of range gives way to level ground, and the page says so" {
+  tab = open_with(slab())
+  tab.store(:local, "site", `{"along":51}`)
+  tab.reload()
+  notice = "The saved site couldn’t be opened, so this is level ground in still air."
+  expect tab.is_visible(notice) and lean(tab) == "upright"
+  tab.type("Slope along", "1")
+  expect not tab.is_visible(notice)
+}
+
+test "the piece is judged on the site that's shown, even if there's no room to save it" {
+  tab = open_with(slab())
+  tab.set_storage_full(true)
+  tab.type("Slope along", "2")
+  expect tab.value("Slope along") == "2" and lean(tab) == "2.0° right"
+}
+
+test "two tabs share the site" {
+  first = open_with(slab())
+  second = open_tab("/")
+  second.type("Slope along", "-1.5")
+  expect becomes_true(5s, () => lean(first) == "1.5° left")
+}
