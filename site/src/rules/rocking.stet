@@ -26,7 +26,7 @@ fn height_midway(roll: Roll, step: Int) -> F64 {
 }
 
 // To the motion, the level runs straight from each step to the next.
-fn level_between(roll: Roll, step: F64) -> F64 {
+pub fn level_between(roll: Roll, step: F64) -> F64 {
   whole = step.floor().to_int_clamped()
   roll.level(whole) + roll.lever(whole) * (step - F64(whole)) * step_radians
 }

@@ -6,6 +6,7 @@ import ../rules/rolling
 import ../rules/sculpture { half_height, half_width }
 import ../rules/vector { Vector }
 import ../state/advice
+import ../state/grounds
 import ../state/studio
 import ./marks { CenterMark }
 
@@ -78,12 +79,10 @@ view Paper() {
 // Where the ground lies when the piece is in its most upright pose.
 view GroundLine() {
   home = studio.roll.home() else return
-  contact = rolling.contact(studio.roll.outline, F64(home.step), 0)
+  contact = rolling.contact(studio.roll.outline, F64(home.step), grounds.along)
+  tilt = rolling.lean_at(rolling.against_ground(F64(home.step), grounds.along))
 
-  <g
-    id="ground-line"
-    transform="translate({figures.pair(contact)}) rotate({rolling.lean_at(F64(home.step))})"
-  >
+  <g id="ground-line" transform="translate({figures.pair(contact)}) rotate({tilt})">
     <rect class="earth" x="-5000" y="-5000" width="10000" height="5000"/>
     <path class="rule" d="M -5000 0 H 5000"/>
     <text y="120" text-anchor="middle" transform="scale(1 -1)">"the ground, at rest"</text>

@@ -2,7 +2,8 @@ import json
 import test_tabs { css }
 import ../browsing { drop_on, open_with, point_to, press_on, saved_design, text_of }
 import ../rules/design { Design }
-import ../rules/samples { box, corner, half_disc, slab, smooth, weight_at }
+import ../rules/samples { box, corner, half_disc, post, slab, smooth, weight_at }
+import ../rules/siting { Site }
 
 with test_tabs
 
@@ -83,4 +84,16 @@ test "the ground is drawn where a leaning piece touches it" {
   placed = tab.attribute(css("#ground-line"), "transform") else ""
   expect placed.starts_with("translate(121.") and placed.contains(" -992.")
   expect placed.contains("rotate(7")
+}
+
+test "on a slope, it's drawn where the piece meets that slope" {
+  // A half disc leans 9.5° on 4°, so it's turned 5.5° from the ground.
+  tab = open_with(half_disc(), site: Site { along: 40 })
+  placed = tab.attribute(css("#ground-line"), "transform") else ""
+  expect placed.starts_with("translate(95.") and placed.contains(" -995.")
+  expect placed.ends_with("rotate(5.5)")
+
+  standing = open_with(post(400), site: Site { along: -50 })
+  along_base = standing.attribute(css("#ground-line"), "transform") else ""
+  expect along_base.ends_with(" -1000) rotate(0)")
 }

@@ -1,14 +1,16 @@
-// The height of the center of mass through one turn. Dips are resting poses, and crests are
-// tipping points. The chart is also a slider that rolls the piece.
+// The true height of the center of mass through one turn, so a slope's downhill end is lower. Dips
+// are resting poses, and crests are tipping points. The chart is also a slider that rolls the
+// piece.
 import ../rules/figures
+import ../rules/rocking
 import ../rules/rolling { steps }
 import ../state/studio
 import ../state/sway
 
 const turn_labels = ["upside down", "90° left", "upright", "90° right", "upside down"]
 
-live lowest: F64 = studio.roll.heights.min() else 0.0
-live highest: F64 = studio.roll.heights.max() else 0.0
+live lowest: F64 = studio.roll.levels.min() else 0.0
+live highest: F64 = studio.roll.levels.max() else 0.0
 live step_in_turn = sway.step.floor_mod(F64(steps))
 
 // Places on the plot are percentages of its width and height.
@@ -74,7 +76,7 @@ view Plot() {
     <span
       class="spot ball"
       style.left="{across(@step_in_turn)}%"
-      style.top="{down(studio.roll.height(sway.step))}%"
+      style.top="{down(rocking.level_between(studio.roll, @step_in_turn))}%"
     ></span>
   </div>
 }
@@ -82,7 +84,7 @@ view Plot() {
 view Landscape() {
   live line = List
     .filled_by(steps / 5 + 1, i => i * 5)
-    .map(step => "{across(F64(step))},{down(studio.roll.heights[step % steps])}")
+    .map(step => "{across(F64(step))},{down(studio.roll.levels[step])}")
     .join(" ")
 
   <span class="level" style.top="{down(@lowest)}%">"{figures.whole(@lowest)}\u{a0}mm"</span>
@@ -99,12 +101,12 @@ view Landscape() {
     <span
       class="spot crest"
       style.left="{across(F64(crest))}%"
-      style.top="{down(studio.roll.heights[crest])}%"
+      style.top="{down(studio.roll.levels[crest])}%"
     ></span>
     <span
       class="spot pose-number"
       style.left="{across(F64(pose.step))}%"
-      style.top="{down(studio.roll.heights[pose.step])}%"
+      style.top="{down(studio.roll.levels[pose.step])}%"
     >
       "{i + 1}"
     </span>

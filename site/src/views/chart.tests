@@ -2,6 +2,7 @@ import test_tabs { BrowserTab, css, wait }
 import ../browsing { lean, open_with, text_of }
 import ../rules/design { Design }
 import ../rules/samples { corner, slab }
+import ../rules/siting { Site }
 
 with test_tabs
 
@@ -57,6 +58,36 @@ test "a wedge's line and marks are at the heights of its center" {
     }
 
     expect wedge_height(percent / 100.0).is_near(height, 0.5)
+  }
+}
+
+test "on a slope, the chart's downhill end is lower by what a turn descends" {
+  // A slab rolls 6 m in a turn, which on 5° is 523 mm down.
+  tab = open_with(slab(), site: Site { along: each(50, -50) })
+  downhill = if tab.value("Slope along") == "5" { 1.0 } else { -1.0 }
+  [low, high] = tab.texts(css(".level"))
+      .filter_map(label => label.replace(",", "").cut(' ').0.to_float())
+    else panic("the chart has two labels")
+  downs = (tab.attribute(css("#plot polyline"), "points") else "").words()
+    .list()
+    .filter_map(point => point.cut(',').1?.to_float())
+  expect downs.size == 721
+  expect ((downs[720] - downs[0]) / 72.0 * (high - low)).is_near(523.0 * downhill, 2.0)
+
+  // It rests with the ground, but tips where its center is plumb over a corner, as on the level.
+  expect leans_of(tab, ".pose-number").has(5.0 * downhill)
+    and leans_of(tab, ".ball") == [5.0 * downhill]
+  expect leans_of(tab, ".crest").sorted() == [-153.0, -27.0, 27.0, 153.0]
+
+  plot = tab.bounding_box(css("#plot"))
+  for (marks, anchor) in [(".ball", 0.9), (".crest", 0.5), (".pose-number", -0.12)] {
+    for spot in tab.bounding_boxes(css("#plot {marks}")) {
+      at = ((spot.x + spot.width / 2.0 - plot.x) / plot.width * 720.0).round().to_int_clamped()
+      expect ((spot.y + spot.height * anchor - plot.y) / plot.height * 100.0).is_near(
+        downs[at],
+        0.5,
+      )
+    }
   }
 }
 

@@ -6,6 +6,7 @@ import ../rules/mass
 import ../rules/rolling
 import ../rules/sculpture { most_weights }
 import ../state/advice
+import ../state/grounds
 import ../state/studio
 import ./marks { Thumbnail }
 
@@ -26,7 +27,7 @@ pub view LeanPanel() {
       </div>
     </header>
     <div class="wish">
-      <Thumbnail drawn={studio.piece.design} step={rolling.step_at(advice.lean)}/>
+      <Thumbnail drawn={studio.piece.design} step={rolling.step_at(advice.lean)} along={grounds.along}/>
       <input
         type="range"
         aria-label="Wanted lean"

@@ -3,6 +3,7 @@ import ../rules/curve
 import ../rules/design { Design }
 import ../rules/figures
 import ../rules/rolling
+import ../rules/siting { Along }
 import ../rules/vector { Vector }
 
 // The engineer's quartered circle for a center of mass.
@@ -14,10 +15,12 @@ pub view CenterMark(at: Vector) {
 }
 
 // The design as it stands on the ground at one step of its roll.
-pub view Thumbnail(drawn: Design, step: Int = rolling.upright) {
+pub view Thumbnail(drawn: Design, step: Int = rolling.upright, along: Along = 0) {
   <svg class="thumbnail" viewBox="-1700 -2800 3400 2900" aria-hidden="true">
-    <path d={figures.plate_path(drawn)} transform={standing(drawn, F64(step))}/>
-    <line x1="-1700" x2="1700" y1="30" y2="30"/>
+    <g transform="rotate({siting.degrees(along)})">
+      <path d={figures.plate_path(drawn)} transform={standing(drawn, rolling.against_ground(F64(step), along))}/>
+      <line x1="-1700" x2="1700" y1="30" y2="30"/>
+    </g>
   </svg>
 }
 

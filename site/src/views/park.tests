@@ -1,6 +1,7 @@
 import test_tabs { css, open_blank_tab, open_tab, wait }
 import ../browsing { lean, open_with }
 import ../rules/samples { slab }
+import ../rules/siting { Site }
 
 with test_tabs
 
@@ -42,4 +43,18 @@ test "a slab that's dragged over and let go is drawn lying on the ground, beside
   expect lying.x.is_near(standing.x + standing.width, 2.0)
   expect lying.width.is_near(standing.height, 1.0)
   expect (lying.y + lying.height).is_near(tab.bounding_box(css("#park .ground")).y, 1.0)
+}
+
+test "on a slope, a slab is drawn standing on the tilted ground, and its plumb line stays plumb" {
+  tab = open_with(slab(), site: Site { along: 50 })
+  (park, plate) = (tab.bounding_box(css("#park")), tab.bounding_box(css("#park .plate")))
+  millimeters = 7600.0 / park.width
+
+  // Its lowest corner is on the right, and is on ground that falls 87.5 mm in a meter.
+  corner_x = (plate.x + plate.width - park.x) * millimeters - 3800.0 - 174.3
+  corner_y = (plate.y + plate.height - park.y) * millimeters - 3000.0
+  expect (plate.width * millimeters).is_near(1170.5, 15.0)
+    and corner_y.is_near(corner_x * 0.0875, 10.0)
+  expect (tab.bounding_box(css("#park .ground")).y - park.y) * millimeters < 2660.0
+  expect tab.bounding_box(css("#park .plumb")).width * millimeters < 15.0
 }

@@ -6,6 +6,7 @@ import ../rules/poses { Pose, Side }
 import ../rules/report
 import ../rules/rolling
 import ../rules/tipping
+import ../state/grounds
 import ../state/studio
 import ../state/sway
 import ./marks { Thumbnail }
@@ -52,7 +53,7 @@ pub view PoseTable() {
 view PoseCell(pose: Pose, number: Int) {
   <button class="plain pose" aria-pressed={sway.pose == pose} on.click={sway.place(F64(pose.step))}>
     <span class="pose-number">"{number}"</span>
-    <Thumbnail drawn={studio.piece.design} step={pose.step}/>
+    <Thumbnail drawn={studio.piece.design} step={pose.step} along={grounds.along}/>
     <span class="lines">
       <b>{figures.lean(rolling.lean_at(F64(pose.step)))}</b>
       <small>{unbroken("center at {figures.whole(studio.roll.heights[pose.step])} mm")}</small>
