@@ -79,6 +79,25 @@ pub fn Motion.settled(self, roll: Roll) -> Motion? {
   if is_resting and @speed.abs() < 5.0 + chatter { Motion { step: F64(nearest) } } else { none }
 }
 
+// A run down a slope, from the step farthest uphill that the piece has reached since it set off.
+pub data Run { top: Int }
+
+// The park lets a run go a full turn, and stops it at the next resting pose, or upright if there's
+// none. This is that step, once the piece has reached it.
+pub fn Run.stop_for(edit self, roll: Roll, step: Int) -> Int? {
+  spec gone = if roll.site.along < 0 { old @top - step } else { step - old @top }
+  claim if roll.site.along != 0 and gone >= 7200 { result is not none }
+  claim if roll.site.along == 0 or gone < 3600 { result is none }
+  claim if result is some(stop) { 3600 <= (stop - old @top).abs() < 7200 }
+
+  downhill = if roll.site.along < 0 { -1 } else { 1 }
+  if roll.site.along == 0 or downhill * (step - @top) < 0 { @top = step }
+  to_poses = roll.poses.map(pose => (downhill * (pose.step - @top)).floor_mod(rolling.steps))
+  to_upright = (downhill * (rolling.upright - @top)).floor_mod(rolling.steps)
+  length = rolling.steps + (to_poses.min() else to_upright)
+  if downhill * (step - @top) >= length { @top + downhill * length } else { none }
+}
+
 // The pose that the piece would roll down to from this step.
 pub fn pose_under(roll: Roll, step: F64) -> Pose? {
   nearest = step.round().to_int_clamped()

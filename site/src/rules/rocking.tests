@@ -51,6 +51,15 @@ test "a disc with no pose doesn't settle on a slope, however slowly it starts" {
   expect (Motion { step: 1800.0 }.after(roll, 10.0).step - 1800.0) * F64(along) > 0.0
 }
 
+test "a run is stopped at the first pose after a full turn from its top, and never on the level" {
+  way = each(1, -1)
+  roll = rolling.roll(Sculpture(slab()), site: Site { along: 50 * way })
+  var run = Run { top: 1800 }
+  stops = [-1000, 2599, 2749, 2900].map(gone => run.stop_for(roll, 1800 + way * gone))
+  expect stops == [none, none, none, some(1800 + way * 2750)]
+  expect run.stop_for(rolling.roll(Sculpture(slab())), way * 90_000) is none
+}
+
 test "a slab returns from just short of its tipping point, and falls from just past it" {
   roll = rolling.roll(Sculpture(slab()))
   expect resting_step(roll, Motion { step: 2060.0 }) == 1800.0

@@ -1,12 +1,13 @@
 // How the piece in the park is moving.
 import ../rules/poses { Side }
-import ../rules/rocking { Motion }
+import ../rules/rocking { Motion, Run }
 import ../rules/rolling
 import ./grounds
 import ./studio
 
 var motion = Motion { step: home_step() }
 var is_moving = false
+var descent = Run { top: rolling.upright }
 pub var is_held = false
 
 pub live step = @motion.step
@@ -14,11 +15,14 @@ pub live step = @motion.step
 // The pose that the piece is in, or is swaying about.
 pub live pose = rocking.pose_under(studio.roll, @step)
 
+// On a slope, a piece that's still without a pose has only been stopped by the park.
+pub live is_stopped_runaway = grounds.along != 0 and not @is_moving and @pose is none
+
 // A new shape has a new balance to find.
 task wake {
   restart on studio.piece
 
-  @is_moving = true
+  set_off()
 }
 
 // The piece is set down afresh on a new slope, since a sudden tilt could throw it over.
@@ -43,7 +47,10 @@ task move {
     // A hidden tab gets no frames, so the gap is limited.
     @motion = @motion.after(studio.roll, min(now - last_frame, 100.0) / 1000.0)
     last_frame = now
-    if @motion.settled(studio.roll) is some(still) {
+    if @descent.stop_for(studio.roll, whole_step()) is some(stop) {
+      @motion = Motion { step: F64(stop) }
+      @is_moving = false
+    } else if @motion.settled(studio.roll) is some(still) {
       @motion = still
       @is_moving = false
     }
@@ -52,8 +59,16 @@ task move {
 
 pub fn nudge(side: Side) {
   @motion = @motion.nudged(studio.roll, side)
+  set_off()
+}
+
+// A piece that's already moving is still on the same run.
+fn set_off() {
+  if not @is_moving { @descent = Run { top: whole_step() } }
   @is_moving = true
 }
+
+fn whole_step() -> Int { @step.round().to_int_clamped() }
 
 pub fn hold(at: F64) {
   place(at)
@@ -64,6 +79,7 @@ pub fn release() { @is_held = false }
 
 pub fn place(at: F64) {
   @motion = Motion { step: at }
+  @descent = Run { top: whole_step() }
   @is_moving = true
 }
 

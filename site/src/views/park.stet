@@ -30,7 +30,13 @@ pub view Park() {
     <div class="stage">
       <Scene/>
       <p id="lean-now">{figures.lean(rolling.lean_at(sway.step))}</p>
-      <p class="invitation">"Drag it over, and let go"</p>
+      <p class="invitation">
+        if sway.is_stopped_runaway {
+          "Stopped here, or it would roll on"
+        } else {
+          "Drag it over, and let go"
+        }
+      </p>
     </div>
   </section>
 }

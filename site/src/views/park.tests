@@ -1,6 +1,7 @@
-import test_tabs { css, open_blank_tab, open_tab, wait }
-import ../browsing { lean, open_with }
-import ../rules/samples { slab }
+import test_tabs { BrowserTab, css, open_blank_tab, open_tab, wait }
+import ../browsing { lean, open_with, text_of }
+import ../rules/design { Design }
+import ../rules/samples { slab, weight_at, weighted_disc }
 import ../rules/siting { Site }
 
 with test_tabs
@@ -57,4 +58,42 @@ test "on a slope, a slab is drawn standing on the tilted ground, and its plumb l
     and corner_y.is_near(corner_x * 0.0875, 10.0)
   expect (tab.bounding_box(css("#park .ground")).y - park.y) * millimeters < 2660.0
   expect tab.bounding_box(css("#park .plumb")).width * millimeters < 15.0
+}
+
+// How many millimeters the piece has rolled to the right.
+fn rolled(tab: BrowserTab) -> F64 {
+  placed = tab.attribute(css("#rolled"), "transform") else ""
+  placed.cut_text("translate(").1?.cut(' ').0.to_float() else panic("{placed} has no place")
+}
+
+test "a disc with no pose rolls away downhill, is stopped within two turns, and can roll on" {
+  set_time_limit(120s)
+  (along, side) = each((20, "right"), (-20, "left"))
+  tab = open_with(weighted_disc(), site: Site { along })
+  tab.set_frame_rate(10)
+  expect text_of(tab, ".poor #verdict strong") == "It rolls away downhill."
+
+  // A turn is 5,027 mm.
+  for turns in [1.0, 2.0] {
+    expect text_of(tab, ".invitation") == "Drag it over, and let go"
+    wait(15s)
+    expect text_of(tab, ".invitation") == "Stopped here, or it would roll on"
+    expect rolled(tab).is_near(5027.0 * turns * F64(along / 20), 5.0)
+    tab.click("Nudge {side}")
+  }
+}
+
+test "a piece that has a pose, but rolls on over it, is stopped in that pose" {
+  tab = open_with(
+    Design { ..weighted_disc(), weights: [weight_at(0, -500, 250, :tungsten)] },
+    site: Site { along: 35 },
+  )
+  at_rest = lean(tab)
+  tab.point_at(css("#plot"), tab.bounding_box(css("#plot")).width * 0.99, 50.0)
+  tab.pointer_down()
+  from = rolled(tab)
+  tab.pointer_up()
+  wait(15s)
+  expect 5027.0 < rolled(tab) - from < 2.0 * 5027.0 and lean(tab) == at_rest
+  expect text_of(tab, ".pose[aria-pressed=true] b") == at_rest
 }
