@@ -27,12 +27,21 @@ spec fn lightest_push(roll: Roll, pose: Pose) -> F64 {
   if side < face { side } else { face }
 }
 
+spec fn is_felled_by_site(roll: Roll, pose: Pose) -> Bool { tipping.face_lever(roll, pose) <= 0.0 }
+
 pub fn verdict(roll: Roll) -> Verdict {
   // Nobody is reassured about a piece that rests nowhere, or that one adult could push over.
   claim if result.tone != :poor {
     roll.home() is some(home)
       and not (tipping.easiest(roll, home).newtons <= 400.0)
       and not (tipping.face_newtons(roll, home) <= 400.0)
+  }
+
+  // Nor about one that its site would fell with nobody near.
+  claim if result.tone != :poor {
+    roll.home() is some(home)
+      and (home.step - 1800).abs() <= 450
+      and not is_felled_by_site(roll, home)
   }
 
   // Nor is anyone promised more than it takes. The first figure is that of the lightest push.
@@ -103,10 +112,17 @@ fn both_pushes(roll: Roll, pose: Pose) -> Text {
     + " These are steady pushes, and pushing in time with the sway takes less."
 }
 
-// What to say of a pose that one adult could push the piece out of.
+// What to say of a pose that the site would fell the piece from, or that one adult could.
 pub fn warning(roll: Roll, pose: Pose) -> Verdict? {
   claim (result is not none)
-    == (tipping.easiest(roll, pose).newtons <= 400.0 or tipping.face_newtons(roll, pose) <= 400.0)
+    == (is_felled_by_site(roll, pose)
+      or tipping.easiest(roll, pose).newtons <= 400.0
+      or tipping.face_newtons(roll, pose) <= 400.0)
+
+  if tipping.face_lever(roll, pose) <= 0.0 {
+    detail = "The slope across takes its center of mass past its edge. Choose a thicker plate, or flatter ground."
+    return poor("It falls on its face on this ground.", detail)
+  }
 
   (side_push, face_push) = (tipping.easiest(roll, pose).newtons, tipping.face_newtons(roll, pose))
   if face_push <= adult_push and not is_side_lighter(side_push, face_push) {

@@ -189,4 +189,17 @@ test "a disc with too little weight for the slope rolls away" {
   expect said.tone == :poor and said.headline == "It rolls away downhill."
 }
 
+test "a slope across fells a piece once its center is past its edge, and a little less leaves it to a touch" {
+  // The slab's center is over its edge at 2.86°.
+  expect headline(slab(), site: Site { across: 28 }) == "One person could push it onto its face."
+  expect headline(slab(), site: Site { across: 29 }) == "It falls on its face on this ground."
+  said = verdict_on(Preset.boulder.design(), site: Site { across: 50 })
+  expect said.tone == :poor and said.headline == "It falls on its face on this ground."
+}
+
+test "a slope across alone leaves the seed always coming back" {
+  expect headline(Preset.seed.design(), site: Site { across: 10 })
+    == "It always comes back, upright."
+}
+
 expect [100.0, 101.0, 400.0, 401.0].map(pushers) == ["a child", "1 adult", "1 adult", "2 adults"]

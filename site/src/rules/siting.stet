@@ -7,7 +7,10 @@ pub const most_slope = 50
 // The ground falls to the right by this much, or to the left if it's negative.
 pub type Along = Int where -most_slope <= it <= most_slope
 
-pub data Site is Json { along: Along = 0 }
+// It falls toward one face by this much.
+pub type Across = Int where 0 <= it <= most_slope
+
+pub data Site is Json { along: Along = 0, across: Across = 0 }
 
 pub fn degrees(slope: Int) -> F64 { F64(slope) / 10.0 }
 pub fn radians(slope: Int) -> F64 { degrees(slope).to_radians() }
@@ -16,8 +19,13 @@ pub fn fall_along(along: Along) -> Text {
   "{degrees(along.abs()).to_fixed(1)}° to the {if along < 0 { "left" } else { "right" }}"
 }
 
+pub fn fall_across(across: Across) -> Text { "{degrees(across).to_fixed(1)}° toward a face" }
+
 // A site that's all zeros goes without saying.
 pub fn Site.statement(self) -> Text? {
   if self == Site {} { return none }
-  "Its site has ground that falls {fall_along(@along)}."
+  var falls = List<Text>()
+  if @along != 0 { falls.push(fall_along(@along)) }
+  if @across != 0 { falls.push(fall_across(@across)) }
+  "Its site has ground that falls {falls.join(" and ")}."
 }

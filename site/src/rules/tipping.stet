@@ -1,6 +1,7 @@
 // What it would take to tip a sculpture out of a resting pose.
 import ./poses { Pose, Side }
 import ./rolling { Roll, gravity }
+import ./siting
 
 // People push about this far from the ground, in millimeters, or at the top of a lower piece.
 const hand_height = 1200.0
@@ -44,12 +45,26 @@ pub fn push_needed(roll: Roll, from: Int, side: Side, distance: Int) -> F64 {
 fn push_height(roll: Roll, step: Int) -> F64 { min(hand_height, roll.stature(F64(step))) }
 fn weight_in_newtons(roll: Roll) -> F64 { roll.kilograms * gravity / 1000.0 }
 
-// How far the plate can be tilted out of its own plane before it falls on its face.
-pub fn face_degrees(roll: Roll, pose: Pose) -> F64 {
-  (F64(roll.thickness) / 2.0).atan2(roll.heights[pose.step]).to_degrees()
+// How far the center of mass is inside the edge of the downhill face. The weight holds the plate up
+// by this lever, and pulls it over if it's negative.
+pub fn face_lever(roll: Roll, pose: Pose) -> F64 {
+  across = siting.radians(roll.site.across)
+  F64(roll.thickness) / 2.0 * across.cos() - roll.heights[pose.step] * across.sin()
 }
 
-// The push that starts that tilt. It only gets easier from there.
+// The moment that it takes to start tilting the plate out of its own plane, in newton-millimeters.
+// It only gets easier from there.
+pub fn face_hold(roll: Roll, pose: Pose) -> F64 {
+  weight_in_newtons(roll) * max(0.0, face_lever(roll, pose))
+}
+
+// How much farther the plate can be tilted before it falls on its face.
+pub fn face_degrees(roll: Roll, pose: Pose) -> F64 {
+  on_level = (F64(roll.thickness) / 2.0).atan2(roll.heights[pose.step]).to_degrees()
+  max(0.0, on_level - siting.degrees(roll.site.across))
+}
+
+// The push that starts that tilt.
 pub fn face_newtons(roll: Roll, pose: Pose) -> F64 {
-  weight_in_newtons(roll) * F64(roll.thickness) / 2.0 / push_height(roll, pose.step)
+  face_hold(roll, pose) / push_height(roll, pose.step)
 }

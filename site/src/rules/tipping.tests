@@ -57,3 +57,14 @@ test "a post on a slope is lifted only until its center is straight over a corne
   expect up.degrees == 13.5 and up.lift.is_near(28.07, 0.01)
   expect face_newtons(roll, roll.poses[2]).is_near(3080.0, 0.5)
 }
+
+test "a slope across shortens the lever on the face, until nothing is left" {
+  // On 2°, the lever is 50 mm × cos 2° - 1 m × sin 2°, which is 15.07 mm.
+  roll = rolling.roll(Sculpture(slab()), site: Site { across: 20 })
+  expect face_newtons(roll, roll.poses[2]).is_near(193.4, 0.1)
+  expect face_degrees(roll, roll.poses[2]).is_near(0.862, 0.001)
+
+  steeper = rolling.roll(Sculpture(slab()), site: Site { across: 29 })
+  expect face_newtons(steeper, steeper.poses[2]) == 0.0
+    and face_degrees(steeper, steeper.poses[2]) == 0.0
+}

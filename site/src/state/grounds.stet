@@ -1,6 +1,6 @@
 // The site that the piece is judged on. It's kept apart from the design, and from Undo.
 import storage
-import ../rules/siting { Along, Site }
+import ../rules/siting { Across, Along, Site }
 
 live saved = storage.slot("site", Site {})
 
@@ -9,3 +9,4 @@ pub live along = @site.along
 pub live is_saved_unreadable = @saved.is_unreadable
 
 pub fn set_along(slope: Along) { @saved.change(it => it.along = slope) }
+pub fn set_across(slope: Across) { @saved.change(it => it.across = slope) }

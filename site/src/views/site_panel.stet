@@ -25,6 +25,21 @@ pub view SitePanel() {
         amount={siting.degrees(grounds.along)}
         on.set={grounds.set_along(in_tenths(value))}
       />
+      <Setting
+        name="Slope across"
+        reading={
+          if grounds.site.across == 0 {
+            "level"
+          } else {
+            "falls {siting.fall_across(grounds.site.across)}"
+          }
+        }
+        min="0"
+        max={most_degrees}
+        step="0.1"
+        amount={siting.degrees(grounds.site.across)}
+        on.set={grounds.set_across(in_tenths(value))}
+      />
     </div>
   </section>
 }

@@ -11,9 +11,9 @@ fn readings(tab: BrowserTab) -> Text { text_of(tab, ".settings b") }
 
 test "the site starts level, and is stated with the verdict only while it isn't" {
   tab = open_with(Preset.seed.design())
-  expect readings(tab) == "level" and text_of(tab, "#site") == ""
+  expect readings(tab) == "level | level" and text_of(tab, "#site") == ""
   tab.type("Slope along", "1")
-  expect readings(tab) == "falls 1.0° to the right"
+  expect readings(tab) == "falls 1.0° to the right | level"
   expect text_of(tab, "#site") == "Its site has ground that falls 1.0° to the right."
   expect text_of(tab, ".good #verdict strong") == "It sways and comes back, leaning 21.4° right."
   expect lean(tab) == "21.4° right"
@@ -93,4 +93,16 @@ test "two tabs share the site" {
   second = open_tab("/")
   second.type("Slope along", "-1.5")
   expect becomes_true(5s, () => lean(first) == "1.5° left")
+}
+
+test "a slope across makes the tern easier to push onto its face, and changes no pose" {
+  tab = open_with(Preset.tern.design())
+  on_level = text_of(tab, ".poses td")
+  tab.type("Slope across", "2")
+  expect text_of(tab, "#site") == "Its site has ground that falls 2.0° toward a face."
+  expect text_of(tab, ".good #verdict strong") == "It sways and comes back, leaning 6.6° right."
+  expect text_of(tab, "#verdict span")
+    .starts_with("It takes 1,032 N, about 3 adults, to push it onto")
+  expect tab.texts(css(".summary dd"))[3] == "3.2°"
+  expect on_level.contains("center at 818 mm") and text_of(tab, ".poses td") == on_level
 }
