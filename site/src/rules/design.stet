@@ -20,6 +20,8 @@ pub const most_radius = 500
 pub type Radius = Int where least_radius <= it <= most_radius
 pub type Thickness = Int where 50 <= it <= 400
 
+pub const stock_thicknesses = [50, 75, 100, 150, 200, 300, 400]
+
 // A round pocket in the plate, filled with a denser metal.
 pub data Weight is Json { at: Point, radius: Radius, metal: Metal }
 

@@ -3,6 +3,7 @@
 import math { pi }
 import ./curve { Knot }
 import ./design { Design }
+import ./siting { Site }
 import ./vector { Vector }
 
 // Closely spaced places along a Bézier curve, by De Casteljau's method. The end is left out.
@@ -146,4 +147,18 @@ fn steepest_rise(ring: [Vector], center: Vector, from: F64, turn: F64) -> F64 {
     steepest = max(steepest, rise / (turn.abs().to_radians() * hand_height(ring, center, degrees)))
     degrees += turn
   }
+}
+
+// The gust that just fells a piece at a lean from plumb, in meters per second. It's 0 if the piece
+// falls with no wind.
+pub fn felling_gust(drawn: Design, degrees: F64, site: Site) -> F64 {
+  rings = ([drawn.outline] + drawn.holes).map(knots => traced(knots))
+  (turned, across) = (degrees - F64(site.along) / 10.0, (F64(site.across) / 10.0).to_radians())
+  (body, thickness) = (weighed(drawn), F64(drawn.thickness))
+  lever = thickness / 2.0 * across.cos() - height(rings[0], body.center, turned) * across.sin()
+
+  // At this density, a patch's mass is its square meters.
+  face = together(plate(rings, 1000.0))
+  moment = 0.75 * face.mass * height(rings[0], face.center, turned)
+  if lever <= 0.0 { 0.0 } else { (body.mass * thickness * 9.81 * lever / moment).sqrt() }
 }

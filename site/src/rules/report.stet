@@ -4,6 +4,7 @@ import ./poses { Pose }
 import ./rocking
 import ./rolling { Roll }
 import ./tipping
+import ./wind
 
 pub type Tone = good | fair | poor
 pub data Verdict { tone: Tone, headline: Text, detail: Text }
@@ -27,7 +28,11 @@ spec fn lightest_push(roll: Roll, pose: Pose) -> F64 {
   if side < face { side } else { face }
 }
 
-spec fn is_felled_by_site(roll: Roll, pose: Pose) -> Bool { tipping.face_lever(roll, pose) <= 0.0 }
+// Its own weight would fell it on this ground, or some gust that the site has would.
+spec fn is_felled_by_site(roll: Roll, pose: Pose) -> Bool {
+  tipping.face_lever(roll, pose) <= 0.0
+    or any gust in 0..=roll.site.gust { wind.fells(roll, pose, gust) }
+}
 
 pub fn verdict(roll: Roll) -> Verdict {
   // Nobody is reassured about a piece that rests nowhere, or that one adult could push over.
@@ -135,6 +140,10 @@ pub fn warning(roll: Roll, pose: Pose) -> Verdict? {
     return poor("One person could tip it over.", tipping_risk(roll, pose))
   }
 
+  if roll.site.gust >= wind.blows_over_at(roll, pose) {
+    return poor("The wind could blow it over.", wind_risk(roll, pose))
+  }
+
   none
 }
 
@@ -149,6 +158,15 @@ fn tipping_risk(roll: Roll, pose: Pose) -> Text {
   over = tipping.easiest(roll, pose)
   "It tips if it’s rolled {over.degrees.to_fixed(1)}° to the {over.side.name}, which takes"
     + " {quantity(over.newtons, "N")}: about {pushers(over.newtons)}."
+}
+
+fn wind_risk(roll: Roll, pose: Pose) -> Text {
+  remedy = match wind.thinnest_to_stand(roll, pose) {
+    some(plate) => "The thinnest stock plate that would stand that is {plate} mm."
+    none => "No stock plate would stand that."
+  }
+
+  "It blows over at {wind.blows_over_at(roll, pose)} m/s, and the site’s strongest gust is {roll.site.gust} m/s. {remedy}"
 }
 
 fn poor(headline: Str, detail: Str) -> Verdict { Verdict { tone: :poor, headline, detail } }

@@ -202,4 +202,45 @@ test "a slope across alone leaves the seed always coming back" {
     == "It always comes back, upright."
 }
 
+test "the wind's warning comes just when the site's gust reaches the one that blows it over" {
+  tern = Preset.tern.design()
+  expect verdict_on(tern, site: Site { across: 20, gust: 29 }).tone == :good
+  expect verdict_on(tern, site: Site { across: 20, gust: 30 }) == Verdict {
+    tone: :poor,
+    headline: "The wind could blow it over.",
+    detail: "It blows over at 30 m/s, and the site’s strongest gust is 30 m/s."
+      + " The thinnest stock plate that would stand that is 200 mm.",
+  }
+
+  tall = Design { outline: box(-300, -1200, 300, 1200), thickness: 400 }
+  expect verdict_on(tall, site: Site { across: 50, gust: 60 }).detail
+    == "It blows over at 57 m/s, and the site’s strongest gust is 60 m/s. No stock plate would stand that."
+}
+
+test "the verdict gives the first warning that applies" {
+  // Each of these would get every later warning that it could.
+  thin_seed = Design { ..Preset.seed.design(), thickness: 50 }
+  expect headline(weighted_disc(), site: Site { along: 20, across: 50, gust: 60 })
+    == "It rolls away downhill."
+  expect headline(thin_seed, site: Site { along: 50, across: 50, gust: 60 }) == "It won’t stand up."
+  expect headline(thin_seed, site: Site { across: 50, gust: 60 })
+    == "It falls on its face on this ground."
+  expect headline(thin_seed, site: Site { gust: 60 }) == "One person could push it onto its face."
+  expect headline(post(150), site: Site { along: 50, gust: 60 }) == "One person could tip it over."
+  expect headline(Preset.boulder.design(), site: Site { across: 50, gust: each(0, 1, 60) })
+    == "It falls on its face on this ground."
+}
+
+test "no piece goes without a warning if a plain model says that its site would fell it" (
+  seed: u16,
+  site: Site,
+) {
+  set_time_limit(120s)
+  piece = sketch(seed)
+  roll = rolling.roll(piece, site: site)
+  if verdict(roll).tone == :poor { return }
+  lean = F64((roll.home() else panic("it stands")).step) / 10.0 - 180.0
+  expect plain.felling_gust(piece.design, lean, site) > F64(site.gust) * 0.999
+}
+
 expect [100.0, 101.0, 400.0, 401.0].map(pushers) == ["a child", "1 adult", "1 adult", "2 adults"]

@@ -3,7 +3,7 @@
 // A height is measured square to the ground, and a level is measured straight up.
 import math { tau }
 import ./curve { Span }
-import ./mass
+import ./mass { Moments }
 import ./poses { Height, Pose }
 import ./sculpture { Sculpture }
 import ./siting { Along, Site }
@@ -20,6 +20,7 @@ pub const gravity = 9810.0
 pub data Roll {
   site: Site,
   outline: List<Span>,
+  face: Moments,
   center: Vector,
   gyration_squared: F64,
   kilograms: F64,
@@ -44,6 +45,7 @@ pub fn roll(piece: Sculpture, site: Site = Site {}) -> Roll {
   Roll {
     site,
     outline,
+    face: mass.of_face(piece.design),
     center,
     gyration_squared: moments.gyration_squared(),
     kilograms: mass.kilograms(piece.design),
@@ -71,6 +73,11 @@ fn travels_by(heights: [Height]) -> List<F64> {
 // The level of a place that's so high above the ground, and so far along it to the right.
 pub fn level_of(height: Height, travel: F64, along: Along) -> Height {
   height * siting.radians(along).cos() - travel * siting.radians(along).sin()
+}
+
+// The same piece, cut from another plate. Its pockets deepen with it, so its center stays put.
+pub fn Roll.in_plate(self, thickness: Int) -> Roll {
+  Roll { ..self, thickness, kilograms: @kilograms * F64(thickness) / F64(@thickness) }
 }
 
 pub fn degrees(step_count: F64) -> F64 { step_count * 360.0 / F64(steps) }

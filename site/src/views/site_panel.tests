@@ -14,7 +14,8 @@ test "the site starts level, and is stated with the verdict only while it isn't"
   expect readings(tab) == "level | level" and text_of(tab, "#site") == ""
   tab.type("Slope along", "1")
   expect readings(tab) == "falls 1.0° to the right | level"
-  expect text_of(tab, "#site") == "Its site has ground that falls 1.0° to the right."
+  expect text_of(tab, "#site")
+    == "Its site has ground that falls 1.0° to the right, with still air."
   expect text_of(tab, ".good #verdict strong") == "It sways and comes back, leaning 21.4° right."
   expect lean(tab) == "21.4° right"
   tab.type("Slope along", "0")
@@ -99,7 +100,8 @@ test "a slope across makes the tern easier to push onto its face, and changes no
   tab = open_with(Preset.tern.design())
   on_level = text_of(tab, ".poses td")
   tab.type("Slope across", "2")
-  expect text_of(tab, "#site") == "Its site has ground that falls 2.0° toward a face."
+  expect text_of(tab, "#site")
+    == "Its site has ground that falls 2.0° toward a face, with still air."
   expect text_of(tab, ".good #verdict strong") == "It sways and comes back, leaning 6.6° right."
   expect text_of(tab, "#verdict span")
     .starts_with("It takes 1,032 N, about 3 adults, to push it onto")

@@ -1,14 +1,12 @@
 // The drawing board, with the tools above and below it.
 import icons { Icon }
-import ../rules/design { Design, Thickness }
+import ../rules/design { Design, Thickness, stock_thicknesses }
 import ../rules/figures { unbroken }
 import ../state/commands
 import ../state/studio
 import ./board { Board }
 import ./file_tools { FileTools }
 import ./inspector { Inspector }
-
-const stock_thicknesses = [50, 75, 100, 150, 200, 300, 400]
 
 pub view Workbench() {
   <section class="panel" aria-labelledby="board-title">
