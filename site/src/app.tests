@@ -74,6 +74,10 @@ test "no number on the page can be parted from its unit, whatever the width" {
     tab.type("Thickness", "50 mm thick")
     expect loose_figures(tab) == []
   }
+
+  tab.click("Tern")
+  tab.type("Strongest gust", "45")
+  expect text_of(tab, "#advice").contains("45 m/s") and loose_figures(tab) == []
 }
 
 test "the page survives being used at random" {

@@ -162,8 +162,8 @@ fn tipping_risk(roll: Roll, pose: Pose) -> Text {
 
 fn wind_risk(roll: Roll, pose: Pose) -> Text {
   remedy = match wind.thinnest_to_stand(roll, pose) {
-    some(plate) => "The thinnest stock plate that would stand that is {plate} mm."
-    none => "No stock plate would stand that."
+    some(plate) => "The thinnest stock plate that would stand it is {plate} mm."
+    none => "No stock plate would stand that gust."
   }
 
   "It blows over at {wind.blows_over_at(roll, pose)} m/s, and the site’s strongest gust is {roll.site.gust} m/s. {remedy}"

@@ -209,12 +209,12 @@ test "the wind's warning comes just when the site's gust reaches the one that bl
     tone: :poor,
     headline: "The wind could blow it over.",
     detail: "It blows over at 30 m/s, and the site’s strongest gust is 30 m/s."
-      + " The thinnest stock plate that would stand that is 200 mm.",
+      + " The thinnest stock plate that would stand it is 200 mm.",
   }
 
   tall = Design { outline: box(-300, -1200, 300, 1200), thickness: 400 }
   expect verdict_on(tall, site: Site { across: 50, gust: 60 }).detail
-    == "It blows over at 57 m/s, and the site’s strongest gust is 60 m/s. No stock plate would stand that."
+    == "It blows over at 57 m/s, and the site’s strongest gust is 60 m/s. No stock plate would stand that gust."
 }
 
 test "the verdict gives the first warning that applies" {

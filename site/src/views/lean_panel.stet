@@ -27,7 +27,11 @@ pub view LeanPanel() {
       </div>
     </header>
     <div class="wish">
-      <Thumbnail drawn={studio.piece.design} step={rolling.step_at(advice.lean)} along={grounds.along}/>
+      <Thumbnail
+        drawn={studio.piece.design}
+        step={rolling.step_at(advice.lean)}
+        along={grounds.along}
+      />
       <input
         type="range"
         aria-label="Wanted lean"

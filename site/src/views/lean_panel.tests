@@ -175,8 +175,22 @@ test "ballast stands the sloop upright on a slope, and so leans it uphill on lev
   expect lean(tab) == "5.0° right"
   tab.click("Suggest ballast")
   expect text_of(tab, "#advice").ends_with("where the board shows gold.")
+  tab.type("Strongest gust", "50")
+  expect text_of(tab, "#advice")
+    .contains("gold. Take care at that lean. The wind could blow it over.")
   tab.click("Add the ballast")
   expect tab.texts(css(".pose b")).has("upright")
   tab.type("Slope along", "0")
   expect lean(tab).ends_with("° left") and tab.is_visible("Add the ballast")
+}
+
+test "the site's warnings are about the ballasted piece, and not the one on the board" {
+  // The half disc blows over at 30 m/s, and falls on its face at 4.96°.
+  tab = open_with(half_disc(), site: Site { gust: 30 })
+  tab.type("Wanted lean", "9")
+  expect text_of(tab, "#verdict strong") == "The wind could blow it over."
+  expect text_of(tab, "#advice").ends_with("where the board shows gold.")
+  tab.type("Slope across", "5")
+  expect text_of(tab, "#advice")
+    .contains("gold. Take care at that lean. It falls on its face on this ground.")
 }

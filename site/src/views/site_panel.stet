@@ -1,6 +1,6 @@
 // Sets the site that the piece is judged on.
 import ../rules/figures { unbroken }
-import ../rules/siting { most_slope }
+import ../rules/siting { most_gust, most_slope }
 import ../state/grounds
 
 const most_degrees = siting.degrees(most_slope)
@@ -39,6 +39,14 @@ pub view SitePanel() {
         step="0.1"
         amount={siting.degrees(grounds.site.across)}
         on.set={grounds.set_across(in_tenths(value))}
+      />
+      <Setting
+        name="Strongest gust"
+        reading="{grounds.site.gust} m/s"
+        min="0"
+        max={most_gust}
+        amount={F64(grounds.site.gust)}
+        on.set={grounds.set_gust(value.round().to_int_clamped())}
       />
     </div>
   </section>

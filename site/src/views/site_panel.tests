@@ -1,5 +1,6 @@
 import test_tabs { BrowserTab, becomes_true, css, open_tab, wait }
 import ../browsing { lean, open_with, saved_design, text_of }
+import ../rules/design { Design }
 import ../rules/design_file
 import ../rules/presets { Preset }
 import ../rules/samples { post, slab }
@@ -11,9 +12,9 @@ fn readings(tab: BrowserTab) -> Text { text_of(tab, ".settings b") }
 
 test "the site starts level, and is stated with the verdict only while it isn't" {
   tab = open_with(Preset.seed.design())
-  expect readings(tab) == "level | level" and text_of(tab, "#site") == ""
+  expect readings(tab) == "level | level | 0 m/s" and text_of(tab, "#site") == ""
   tab.type("Slope along", "1")
-  expect readings(tab) == "falls 1.0° to the right | level"
+  expect readings(tab) == "falls 1.0° to the right | level | 0 m/s"
   expect text_of(tab, "#site")
     == "Its site has ground that falls 1.0° to the right, with still air."
   expect text_of(tab, ".good #verdict strong") == "It sways and comes back, leaning 21.4° right."
@@ -94,6 +95,10 @@ test "two tabs share the site" {
   second = open_tab("/")
   second.type("Slope along", "-1.5")
   expect becomes_true(5s, () => lean(first) == "1.5° left")
+  first.type("Strongest gust", "12")
+  second.type("Slope across", "0.3")
+  both = "falls 1.5° to the left | falls 0.3° toward a face | 12 m/s"
+  expect becomes_true(5s, () => readings(first) == both and readings(second) == both)
 }
 
 test "a slope across makes the tern easier to push onto its face, and changes no pose" {
@@ -105,6 +110,36 @@ test "a slope across makes the tern easier to push onto its face, and changes no
   expect text_of(tab, ".good #verdict strong") == "It sways and comes back, leaning 6.6° right."
   expect text_of(tab, "#verdict span")
     .starts_with("It takes 1,032 N, about 3 adults, to push it onto")
-  expect tab.texts(css(".summary dd"))[3] == "3.2°"
+  expect tab.texts(css(".summary dd"))[3..] == ["3.2°", "30 m/s"]
   expect on_level.contains("center at 818 mm") and text_of(tab, ".poses td") == on_level
+}
+
+test "the summary gives the gust that blows it over, even in still air" {
+  (thickness, gust) = each((150, "38 m/s"), (100, "26 m/s"))
+  tab = open_with(Design { ..Preset.tern.design(), thickness })
+  expect tab.texts(css(".summary dt"))[4] == "Blows over at"
+    and tab.texts(css(".summary dd"))[4] == gust
+}
+
+test "the tern turns red when the gust reaches it, and stays so after a reload" {
+  tab = open_with(Preset.tern.design())
+  tab.type("Strongest gust", "29")
+  expect text_of(tab, "#site") == "Its site has level ground, with gusts of up to 29 m/s."
+  tab.type("Slope across", "2")
+  expect tab.count(css(".summary.good")) == 1
+  tab.press_in("Strongest gust", "right")
+  tab.reload()
+  expect text_of(tab, ".poor #verdict strong") == "The wind could blow it over."
+  expect text_of(tab, "#verdict span").ends_with("would stand it is 200 mm.")
+  tab.type("Thickness", "200 mm thick")
+  expect tab.count(css(".summary.good")) == 1
+}
+
+test "with each setting at its end, the boulder's figures stop at 0" {
+  tab = open_with(Preset.boulder.design())
+  for setting in ["Slope along", "Slope across", "Strongest gust"] { tab.press_in(setting, "end") }
+  expect text_of(tab, ".poor #verdict strong") == "It falls on its face on this ground."
+  expect tab.texts(css(".summary dd"))[3..] == ["0.0°", "0 m/s"]
+  expect text_of(tab, "#site")
+    == "Its site has ground that falls 5.0° to the right and 5.0° toward a face, with gusts of up to 60 m/s."
 }

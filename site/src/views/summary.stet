@@ -5,6 +5,7 @@ import ../rules/poses { Pose }
 import ../rules/report
 import ../rules/rocking
 import ../rules/tipping
+import ../rules/wind
 import ../state/studio
 
 pub view Summary() {
@@ -30,6 +31,7 @@ view HomeFigures(home: Pose) {
 
   <Figure name="One sway" text={@period else "none"}/>
   <Figure name="Falls on its face at" text="{@face.to_fixed(1)}°"/>
+  <Figure name="Blows over at" text="{wind.blows_over_at(studio.roll, home)} m/s"/>
 }
 
 view Figure(name: Str, text: Str) {
