@@ -14,18 +14,15 @@ pub fn Moments.center(self) -> Vector { @first / @area }
 // The moment of inertia about the center of mass, for each unit of mass.
 pub fn Moments.gyration_squared(self) -> F64 { @polar / @area - @center().dot(@center()) }
 
-// The plate as the wind sees it, with its holes but without its weights.
-pub fn of_face(drawn: Design) -> Moments {
+pub fn of_design(drawn: Design) -> Moments {
   var total = of_ring(drawn.outline)
   for hole in drawn.holes { total -= of_ring(hole) }
-  total
-}
-
-pub fn of_design(drawn: Design) -> Moments {
-  var total = of_face(drawn)
   for weight in drawn.weights { total += of_weight(weight) }
   total
 }
+
+// The plate as the wind sees it, with its holes but without its weights.
+pub fn of_face(drawn: Design) -> Moments { of_design(Design { ..drawn, weights: [] }) }
 
 pub fn of_weight(weight: Weight) -> Moments {
   (at, radius) = (Vector.from(weight.at), F64(weight.radius))

@@ -49,7 +49,7 @@ spec fn tips_at(levels: [Height], from: Int, way: Int, reach: Int) -> Bool {
 }
 
 // The levels before and after a roll of one step.
-fn one_step(levels: [Height], from: Int, side: Side) -> (Height, Height) {
+inline fn one_step(levels: [Height], from: Int, side: Side) -> (Height, Height) {
   require levels.size > 1
 
   left = (if side == :left { from - 1 } else { from }).floor_mod(levels.size - 1)
@@ -63,7 +63,7 @@ fn rises(levels: [Height], from: Int, side: Side) -> Bool {
   after > before
 }
 
-fn drops(levels: [Height], from: Int, side: Side) -> Bool {
+inline fn drops(levels: [Height], from: Int, side: Side) -> Bool {
   require levels.size > 1
 
   (before, after) = one_step(levels, from, side)
@@ -89,9 +89,15 @@ fn steps_to_tip(levels: [Height], from: Int, side: Side) -> Int {
   claim tips_at(levels, from, way, result)
 
   for distance in 0..levels.size - 1 {
+    invariant every done in 0..distance { climb(levels, from + way * done, way) >= 0 }
+
     if drops(levels, from + side.sign * distance, side) { return distance }
   }
 
+  // The last two steps of a turn lead into the dip from its other side.
+  prove climb(levels, from + way * (levels.size - 2), way) == climb(levels, from - way, way)
+  prove climb(levels, from + way * (levels.size - 3), way) == climb(levels, from - 2 * way, way)
+  prove climb(levels, from - way, way) < 0 or climb(levels, from - 2 * way, way) < 0
   panic("within one turn, it must drop into the same dip again")
 }
 

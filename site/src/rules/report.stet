@@ -45,7 +45,7 @@ pub fn verdict(roll: Roll) -> Verdict {
   // Nor about one that its site would fell with nobody near.
   claim if result.tone != :poor {
     roll.home() is some(home)
-      and (home.step - 1800).abs() <= 450
+      and not (rolling.lean_at(F64(home.step)).abs() > 45.0)
       and not is_felled_by_site(roll, home)
   }
 
@@ -54,8 +54,6 @@ pub fn verdict(roll: Roll) -> Verdict {
     roll.home() is some(home)
       and result.detail.starts_with("It takes {effort(lightest_push(roll, home))},")
   }
-
-  claim if roll.site.along != 0 { not result.headline.starts_with("It always comes back") }
 
   home = roll.home() else return restless(roll)
   lean = rolling.lean_at(F64(home.step))
@@ -79,6 +77,8 @@ fn restless(roll: Roll) -> Verdict {
 }
 
 fn standing_verdict(roll: Roll, home: Pose, stance: Str) -> Verdict {
+  claim if result.headline == "It always comes back, {stance}." { roll.site.along == 0 }
+
   if warning(roll, home) is some(danger) { return danger }
   detail = both_pushes(roll, home)
 
@@ -123,6 +123,11 @@ pub fn warning(roll: Roll, pose: Pose) -> Verdict? {
     == (is_felled_by_site(roll, pose)
       or tipping.easiest(roll, pose).newtons <= 400.0
       or tipping.face_newtons(roll, pose) <= 400.0)
+
+  // The side is never named for a push that's no lighter than the one on the face.
+  claim if result is some(said) and said.headline == "One person could tip it over." {
+    not (tipping.face_newtons(roll, pose) <= tipping.easiest(roll, pose).newtons)
+  }
 
   if tipping.face_lever(roll, pose) <= 0.0 {
     detail = "The slope across takes its center of mass past its edge. Choose a thicker plate, or flatter ground."

@@ -143,3 +143,12 @@ pub fn Roll.home(self) -> Pose? {
 
   @poses.min_by(pose => (pose.step - upright).abs())
 }
+
+// A slope across and a gust never change a pose.
+pub proof fn poses_ignore_the_face(piece: Sculpture, one: Site, other: Site) {
+  require one.along == other.along
+
+  claim if roll(piece, site: one) returns first and roll(piece, site: other) returns second {
+    first.poses == second.poses
+  }
+}

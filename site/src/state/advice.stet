@@ -11,7 +11,8 @@ pub var lean = 0
 pub var metal = Metal.tungsten
 pub var is_wanted = false
 
-// The plan follows the piece and its site, so it's never stale. The search is too slow to run during a drag.
+// The plan follows the piece and its site, so it's never stale. The search is too slow to run
+// during a drag.
 pub live plan: Plan? = if @is_wanted and not studio.is_dragging {
   ballast.suggest(studio.piece, rolling.step_at(@lean), @metal, site: grounds.site)
 } else {

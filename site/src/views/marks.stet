@@ -18,7 +18,10 @@ pub view CenterMark(at: Vector) {
 pub view Thumbnail(drawn: Design, step: Int = rolling.upright, along: Along = 0) {
   <svg class="thumbnail" viewBox="-1700 -2800 3400 2900" aria-hidden="true">
     <g transform="rotate({siting.degrees(along)})">
-      <path d={figures.plate_path(drawn)} transform={standing(drawn, rolling.against_ground(F64(step), along))}/>
+      <path
+        d={figures.plate_path(drawn)}
+        transform={standing(drawn, rolling.against_ground(F64(step), along))}
+      />
       <line x1="-1700" x2="1700" y1="30" y2="30"/>
     </g>
   </svg>
