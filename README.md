@@ -35,19 +35,23 @@ every way that it can rest and what would tip it. It's written in Stet, whose pa
 The site has a **slope along** the plate, of up to 5° to the left or the right, a **slope across**
 it, of up to 5°, and a **strongest gust**, of up to 60 m/s. Each starts at 0. The site outlasts a
 reload, and starting shapes, files and Undo leave it alone. It's in no design file and no model.
-Unless all three are 0, it's stated with the verdict.
+Unless all three are 0, it's stated with the verdict. Tabs share it. If the saved site can't be
+opened, the page says so, and starts from 0.
 
 - **On a slope along,** leans are measured from plumb. Poses, tipping points, lifts, sways, ballast
   and the chart go by the true rise and fall of the center of mass. "Center at" is measured square
-  to the ground, and a push to a side is parallel to it. No piece "always comes back". The park stops
-  a runaway piece within two turns.
+  to the ground, and a push to a side is parallel to it. No piece "always comes back". The chart's
+  heights count from the ground under the upright piece, so they can be negative.
+- **In the park,** a new slope along sets the piece down in its most upright pose. A runaway goes a
+  full turn, and is stopped at the next resting pose, or upright if it has none.
 - **A slope across, and wind,** act only on the face, toward the downhill side, and never change a
   pose. The weight holds the piece up by a lever of half its thickness × cos(across), less "center
   at" × sin(across). That sets the push on the face, and "Falls on its face at" is the tilt that's
   left. Neither goes below 0.
 - **A gust** of v m/s presses with 0.75 × v² newtons on each square meter of the face, less its
   holes, at the middle of that area. "Blows over at" is the least whole gust that matches or beats
-  the weight's hold, even past 60. Wind and people are judged apart.
+  the weight's hold, even past 60. A piece with no pose has no such figure. Wind and people are
+  judged apart.
 
 The verdict gives the first of these warnings that applies. A suggestion gets 3 to 5, for the
 ballasted piece at the wanted lean.
@@ -55,7 +59,8 @@ ballasted piece at the wanted lean.
 1. There's no pose. On a slope along, "It rolls away downhill."
 2. Its most upright pose leans by over 45°: "It won’t stand up."
 3. The lever is 0 or less: "It falls on its face on this ground."
-4. One adult could fell it. If both pushes would, it names the lighter, and the face on a tie.
+4. One adult could fell it. If both pushes would, it names the lighter, and the face on a tie. As in
+   any verdict, two pushes tie if they read the same.
 5. The strongest gust reaches "Blows over at": "The wind could blow it over." It gives both gusts,
    and the thinnest stock plate that would stand the site's, or says that none would.
 
@@ -64,10 +69,12 @@ ballasted piece at the wanted lean.
 The roll is measured every 0.1°, so that's how fine the poses and tipping points are.
 
 **A pose is stable only if a small roll either way raises the center of mass.** This is proved for
-any list of heights, so a level stretch or a ledge never counts. A small roll is 0.1°, or 0.2° to the
-right where two neighboring heights tie. It's also proved that a tipping point is the first place
-beyond which the height drops, and is higher than its pose. Working out the heights from the shape
-is only tested, against a plain model on random pieces.
+any list of true heights through a turn, whether or not it ends where it began, so it covers any
+slope. A level stretch or a ledge never counts. A small roll is 0.1°, or 0.2° to the right where two
+neighboring heights tie. It's also proved that a tipping point is the first place beyond which the
+height drops, and that the center rises on the way there. Working out the heights from the shape and
+the slope is only tested, against a plain model on random pieces and slopes. It's proved that a slope
+across and a gust change no pose.
 
 **Each resting pose is listed once, in rolling order.** This is proved of the list that the table
 and the chart are drawn from, and so is that no stable step is left out. Drawing them is only tested.
@@ -90,9 +97,10 @@ refuses nothing that's clear, are only tested. The curve itself can cross where 
 sound design also needs.
 
 **A suggestion adds up to four weights of the chosen metal, and changes nothing else.** This is
-proved. That the wanted lean is then a listed pose is checked on every call. That the search finds
-ballast is only tested, and it can miss some that exists. On a flat side, it goes on toward a center
-of mass that's a tenth of the way in, while it has pockets and room, which is only tested too.
+proved. That the wanted lean is then a listed pose on the site is checked on every call. That the
+search finds ballast is only tested, and it can miss some that exists. On a flat side, it goes on
+toward a center of mass that's a tenth of the way in, while it has pockets and room, which is only
+tested too.
 
 **The verdict is a warning if one adult could push the piece out of its most upright pose,** to
 either side or onto its face. It's proved that no listed pose is nearer to upright, and the rest is
@@ -100,6 +108,14 @@ proved of the pushes that were worked out. Working them out is only tested. A su
 warning from the same rule, which is proved to judge the pose that it's asked about. That the page
 asks about the wanted lean, and shows the answer, is only tested. A base that's flatter than a circle
 of about 10 m radius is said not to sway.
+
+**No verdict or suggestion goes without a warning if the site would fell the piece.** It's proved
+that a verdict is a warning if there's no pose or its pose leans by over 45°. It's proved that a
+verdict or a suggestion has one if the lever on the face is 0 or less, or if any whole gust up to the
+site's matches the weight's hold. "Blows over at" is proved to be the least whole gust that does, and
+the plate that's named to be the thinnest stock one for which the site's gust doesn't. Working out
+the lever, the hold and the wind's push is only tested, by hand and against a plain model on random
+pieces and sites. So are the order of the warnings, their words, and that the page passes on its site.
 
 **A verdict that isn't a warning gives the lightest steady push first.** It gives the easiest push to
 a side and the push on the face, in newtons and people. If they read the same, the face comes first.
@@ -119,7 +135,9 @@ an unsound design on the board, since the board holds only designs that were acc
 
 Mass, the time of a sway and the motion are only tested, mostly against figures worked out by hand
 for shapes such as a slab, a wedge and a half disc. So is that the motion never gains energy, that
-it's the same to the left as to the right, and that one nudge can't tip a resting piece.
+it's the same to the left as to the right, and that one nudge can't tip a resting piece, on any slope.
+The rule that stops a runaway is proved to do so within two turns, and never on level ground. That
+the park goes by it, and that the site is kept, are only tested.
 The exported file is only tested too. It's read back as a cutter would read it, and has to give the
 piece's shape and center of mass, on random pieces, in every sheet and at every scale.
 
@@ -135,6 +153,8 @@ The proofs are about calls that return, and don't rule out a panic.
   that passes a steady push may still be worked over.
 - **Risky ballast is still offered, with its warning.** The search prefers the lightest pocket, and
   may miss some ballast, or some that's steadier.
+- **The hold on the face uses the whole weight,** even on a slope along, where it's up to 0.4% less.
+- **A wanted lean is in whole degrees,** so a flat base can't be given one on a slope such as 0.5°.
 - **Any dip is a pose.** A 2 m circle through four points is a hair out of round, so it has eight,
   each under 0.3 mm deep.
 - **A neck may be any width,** and under 4 mm the exported curve may cross itself.
