@@ -30,6 +30,20 @@ every way that it can rest and what would tip it. It's written in Stet, whose pa
 - **Download a model,** as an SVG at true size. Each weight becomes a steel rod, sized so that a
   plywood, acrylic or aluminum model has its center of mass in the same place.
 
+## The height
+
+**Height** shows how tall the outline is as drawn, to the nearest millimeter. Typing a whole number
+from 300 to 2,600, with or without its comma, resizes the piece on Enter or on leaving the field.
+Escape puts the old figure back.
+
+- The outline, holes and weights are scaled alike, to whole millimeters, and centered on the plate.
+  The thickness, the metals, the kinds of point and the site stay. It's one step for Undo.
+- Typing the height that's shown changes nothing, even if that's under 300.
+- Anything else that's typed is refused with the reason, and so is a size that's wider than the plate.
+- **A size is also refused if the copy wouldn't be sound:** if a wall would be under 20 mm, two
+  points under 40 mm apart, or a weight under 40 or over 1,000 mm across. Nothing is moved or
+  trimmed to fit, since it would no longer be a scale copy.
+
 ## The site
 
 The site has a **slope along** the plate, of up to 5° to the left or the right, a **slope across**
