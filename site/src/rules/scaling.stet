@@ -1,0 +1,100 @@
+// Makes a scale copy of a piece at another height.
+import ./curve { Knot }
+import ./design { Design, Weight }
+import ./plane { Point }
+import ./sculpture { Flaw, Sculpture }
+
+pub const least_height = 300
+pub const most_height = 2600
+
+pub type Height = Int where least_height <= it <= most_height
+
+pub type Misfit = too_wide(millimeters: Int) | weight_too_small | weight_too_large | unsound(Flaw)
+
+// The outline is measured in whole nanometers, so that all the scaling after that is exact.
+const nanometers = 1_000_000
+
+// The middle and the size of the box round an outline.
+data Frame { x: Int, y: Int, width: Int, height: Int }
+
+fn Frame.new(outline: [Knot]) -> Frame {
+  box = curve.bounds(curve.spans(outline))
+  Frame {
+    x: finely(box.middle().x),
+    y: finely(box.middle().y),
+    width: finely(box.size().x),
+    height: finely(box.size().y),
+  }
+}
+
+fn finely(millimeters: F64) -> Int { (millimeters * F64(nanometers)).round().to_int_clamped() }
+
+// How tall the outline is as drawn, to the nearest millimeter.
+pub fn height_of(drawn: Design) -> Int { nearest(Frame(drawn.outline).height, nanometers) }
+
+// A half goes away from 0, so that a piece that's the same on both sides stays so.
+fn nearest(amount: Int, divisor: Int) -> Int {
+  require divisor > 0
+
+  size = (2 * amount.abs() + divisor) / (2 * divisor)
+  if amount < 0 { -size } else { size }
+}
+
+// Rounding its points can leave a curve too tall or too short. So the points above the middle, and
+// those below it, may be pushed up or down by a few sixths of a millimeter before they're rounded.
+type Sixths = Int where -2 <= it <= 2
+data Bias { above: Sixths = 0, below: Sixths = 0 }
+
+const sixths: List<Sixths> = [0, -1, 1, -2, 2]
+
+const biases = sixths
+  .flat_map(above => sixths.map(below => Bias { above, below }))
+  .sorted_by(bias => bias.above.abs() + bias.below.abs())
+
+// Of the ways to round the copy, this takes the one that's nearest to the height.
+pub fn resized(piece: Sculpture, height: Height) -> Sculpture fails Misfit {
+  frame = Frame(piece.design.outline)
+  width = nearest(frame.width * height, frame.height)
+  if width > 2 * sculpture.half_width { fail Misfit.too_wide(width) }
+
+  var copies = biases.map(bias => scaled(piece.design, frame, height, bias))
+  copies.sort_by(drawn => (height_of(drawn) - height).abs())
+  for drawn in copies {
+    return Sculpture(drawn) catch flaw {
+      // A copy that fills the plate may be over its edge only by how it was rounded.
+      if flaw == :off_plate { continue }
+      fail Misfit.unsound(flaw)
+    }
+  }
+
+  fail Misfit.unsound(:off_plate)
+}
+
+fn scaled(drawn: Design, frame: Frame, height: Height, bias: Bias) -> Design {
+  Design {
+    outline: scaled_ring(drawn.outline, frame, height, bias),
+    holes: drawn.holes.map(hole => scaled_ring(hole, frame, height, Bias {})),
+    weights: drawn.weights.map(weight => scaled_weight(weight, frame, height)),
+    thickness: drawn.thickness,
+  }
+}
+
+fn scaled_ring(knots: [Knot], frame: Frame, height: Height, bias: Bias) -> List<Knot> {
+  knots.map(knot => Knot { ..knot, at: scaled_point(knot.at, frame, height, bias) })
+}
+
+fn scaled_weight(weight: Weight, frame: Frame, height: Height) -> Weight {
+  radius = nearest(weight.radius * nanometers * height, frame.height)
+  if radius < design.least_radius { fail Misfit.weight_too_small }
+  if radius > design.most_radius { fail Misfit.weight_too_large }
+  Weight { ..weight, at: scaled_point(weight.at, frame, height, Bias {}), radius }
+}
+
+fn scaled_point(point: Point, frame: Frame, height: Height, bias: Bias) -> Point {
+  (across, up) = (point.x * nanometers - frame.x, point.y * nanometers - frame.y)
+  push = if up > 0 { bias.above } else { bias.below }
+  Point {
+    x: nearest(across * height, frame.height),
+    y: nearest(6 * up * height + push * frame.height, 6 * frame.height),
+  }
+}
