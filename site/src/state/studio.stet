@@ -9,6 +9,7 @@ import ../rules/picking { Target }
 import ../rules/presets { Preset }
 import ../rules/rolling
 import ../rules/sculpture { Sculpture }
+import ../rules/typed_height
 import ../rules/vector { Vector }
 import ./grounds
 
@@ -104,6 +105,11 @@ pub fn change(wanted: Design, selected: Part?) {
   @desk.piece = built
   @selection = selected
   record(before)
+}
+
+pub fn set_height(typed: Str) {
+  resized = typed_height.apply(@piece, typed) catch refused { return refuse(refused.reason()) }
+  change(resized.design, @selection)
 }
 
 pub fn refuse(message: Str) { @refusal = Refusal { message } }

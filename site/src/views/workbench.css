@@ -14,7 +14,6 @@
 }
 
 .tools { display: flex; flex-wrap: wrap; align-items: center; gap: 0.4rem; width: 100% }
-.tools select { margin-right: auto }
 
 select { width: auto; height: 1.75rem; min-height: 0; padding-block: 0; font-size: 0.82rem }
 

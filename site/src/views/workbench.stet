@@ -6,6 +6,7 @@ import ../state/commands
 import ../state/studio
 import ./board { Board }
 import ./file_tools { FileTools }
+import ./height_field { HeightField }
 import ./inspector { Inspector }
 
 pub view Workbench() {
@@ -17,6 +18,7 @@ pub view Workbench() {
         <button class="small" on.click={commands.cut_hole()}>"Cut a hole"</button>
         <button class="small" on.click={commands.hide_weight()}>"Hide a weight"</button>
         <ThicknessChoice/>
+        <HeightField/>
         <button
           class="small ghost icon"
           aria-label="Undo"

@@ -1,0 +1,167 @@
+import json
+import test_tabs { BrowserTab, becomes_true, css }
+import ../browsing { drop_on, open_with, point_to, press_on, saved_design, text_of }
+import ../rules/design { Design }
+import ../rules/presets { Preset }
+import ../rules/samples { box, post, weight_at }
+import ../rules/siting { Site }
+
+with test_tabs
+
+fn enter(tab: BrowserTab, typed: Str) {
+  tab.type("Height", typed)
+  tab.press("enter")
+}
+
+fn figures_of(tab: BrowserTab) -> List<Text> { tab.texts(css(".summary dd")) }
+fn headline(tab: BrowserTab) -> Text { text_of(tab, "#verdict strong") }
+fn detail(tab: BrowserTab) -> Text { text_of(tab, "#verdict span") }
+
+test "the tern grows to 2,200 on Enter and not before, and is the same after a reload" {
+  tab = open_with(Preset.tern.design())
+  expect tab.value("Height") == "1,950"
+  tab.type("Height", "2200")
+  expect figures_of(tab)[0] == "2.60 × 1.95 m" and saved_design(tab) == Preset.tern.design()
+  tab.press("enter")
+  for _ in 0..2 {
+    expect tab.value("Height") == "2,200"
+    expect figures_of(tab)[..2] == ["2.93 × 2.20 m", "3,462 kg"]
+    expect headline(tab) == "It sways and comes back, leaning 6.4° right."
+    expect detail(tab).starts_with("It takes 2,123 N, about 6 adults, to push it onto its face")
+    tab.focus("Weight 1")
+    expect text_of(tab, "#selected").ends_with("384 mm across")
+    tab.reload()
+  }
+}
+
+fn low_slab() -> Design {
+  Design { outline: box(200, 0, 800, 400), weights: [weight_at(400, 200, 100)] }
+}
+
+fn grown_slab() -> Design {
+  Design { outline: box(-750, -500, 750, 500), weights: [weight_at(-250, 0, 250)] }
+}
+
+test "a slab stays put at its own height, and another is one step for Undo and Redo" {
+  tab = open_with(low_slab())
+  expect tab.value("Height") == "400"
+  enter(tab, "400")
+  expect saved_design(tab) == low_slab() and tab.is_disabled("Undo")
+  enter(tab, "1,000")
+  expect saved_design(tab) == grown_slab()
+  tab.click("Undo")
+  expect saved_design(tab) == low_slab() and tab.value("Height") == "400"
+  expect tab.is_disabled("Undo")
+  tab.click("Redo")
+  expect saved_design(tab) == grown_slab() and tab.value("Height") == "1,000"
+}
+
+test "leaving the field enters the height, whether by Tab or by a press on the board" {
+  tab = open_with(low_slab())
+  tab.type("Height", "1000")
+  if each(true, false) {
+    tab.press("tab")
+  } else {
+    press_on(tab, -1200, -1000)
+    tab.pointer_up()
+  }
+
+  expect saved_design(tab) == grown_slab()
+  tab.click("Undo")
+  expect saved_design(tab) == low_slab() and tab.is_disabled("Undo")
+}
+
+test "a smaller moon is green, and a still smaller one could be pushed over" {
+  tab = open_with(Preset.moon.design())
+  expect tab.value("Height") == "1,890"
+  enter(tab, "1,200")
+  expect figures_of(tab)[1] == "760 kg"
+  expect text_of(tab, ".good #verdict strong") == "It sways and comes back, leaning 3.4° right."
+  expect detail(tab).contains("476 N, about 2 adults, to push it onto its face")
+  enter(tab, "800")
+  expect headline(tab) == "One person could push it onto its face."
+
+  // A perfect copy would take 317 N, and rounding its points moves that by well under 1%.
+  expect detail(tab).starts_with("A push of 318 N on its face")
+}
+
+test "a taller seed blows over in the gust that it stood, and the site stays" {
+  tab = open_with(Preset.seed.design(), site: Site { gust: 36 })
+  expect tab.is_visible(css(".summary.good")) and figures_of(tab).last() == "38 m/s"
+  enter(tab, "2,500")
+  expect headline(tab) == "The wind could blow it over." and figures_of(tab).last() == "36 m/s"
+  expect tab.value("Strongest gust") == "36"
+}
+
+test "a refused height is explained, and leaves the tern and its figure as they were" {
+  tab = open_with(Preset.tern.design())
+  for typed in ["299", "2601", "1500.5", "tall", "", "2400", "2400"] {
+    enter(tab, typed)
+    expect text_of(tab, "#refusal")
+      == if typed == "2400" {
+        "It can’t be 2,400 mm tall. It would be 3.2 m wide, and the plate is 3 m."
+      } else {
+        "The height has to be a whole number from 300 to 2,600 mm."
+      }
+
+    expect tab.value("Height") == "1,950" and tab.is_disabled("Undo")
+    expect saved_design(tab) == Preset.tern.design()
+  }
+
+  enter(tab, "1950")
+  expect text_of(tab, "#refusal") == "" and tab.value("Height") == "1,950"
+}
+
+test "Escape puts the old figure back, and leaving then enters nothing" {
+  tab = open_with(Preset.tern.design())
+  tab.type("Height", "2000")
+  tab.press("escape")
+  expect tab.value("Height") == "1,950"
+  tab.press(each("tab", "enter"))
+  expect saved_design(tab) == Preset.tern.design() and tab.is_disabled("Undo")
+}
+
+test "a post's height follows a drag and Undo, and at half its size it could be tipped" {
+  tab = open_with(post(400))
+  press_on(tab, 150, 1000)
+  point_to(tab, 150, 1050)
+  expect tab.value("Height") == "2,050"
+  drop_on(tab, 150, 1100)
+  expect tab.value("Height") == "2,100"
+  tab.click("Undo")
+  expect tab.value("Height") == "2,000"
+  enter(tab, "1,000")
+  expect figures_of(tab)[..2] == ["0.15 × 1.00 m", "471 kg"]
+  expect headline(tab) == "One person could tip it over." and detail(tab).contains(" 345 N")
+}
+
+test "a resized moon is kept as her last design" {
+  tab = open_with(Preset.moon.design())
+  enter(tab, "1,200")
+  smaller = saved_design(tab)
+  tab.click("Seed")
+  expect tab.value("Height") == "2,200"
+  tab.click("My last design")
+  expect tab.value("Height") == "1,200" and saved_design(tab) == smaller
+}
+
+test "the suggested ballast and the tabletop model are those of the resized piece" {
+  tab = open_with(Preset.moon.design())
+  tab.click("Suggest ballast")
+  before = (text_of(tab, "#advice"), text_of(tab, "#instructions"))
+  enter(tab, "1,500")
+  after = (text_of(tab, "#advice"), text_of(tab, "#instructions"))
+  expect after.0 != before.0 and after.1 != before.1
+  tab.reload()
+  tab.click("Suggest ballast")
+  expect (text_of(tab, "#advice"), text_of(tab, "#instructions")) == after
+}
+
+test "a half-typed height gives way to a piece that another tab saves" {
+  tab = open_with(low_slab())
+  tab.type("Height", "15")
+  tab.store(:local, "design", json.encode(grown_slab()))
+  expect becomes_true(5s, () => tab.value("Height") == "1,000")
+  tab.press("tab")
+  expect saved_design(tab) == grown_slab() and text_of(tab, "#refusal") == ""
+}
