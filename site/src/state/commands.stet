@@ -42,7 +42,10 @@ pub fn run(chosen: Action) {
   match (chosen, studio.selection) {
     (:undo, _) => studio.undo()
     (:redo, _) => studio.redo()
-    (:deselect, _) => studio.select(none)
+    (:deselect, _) => {
+      studio.select(none)
+      studio.dismiss_refusal()
+    }
     (:remove, some(part)) => studio.change(editing.without(drawn, part), none)
     (:move(shift), some(part)) => studio.change(editing.moved(drawn, part, shift), part)
     (:resize(factor), some(part)) => studio.change(editing.resized(drawn, part, factor), part)

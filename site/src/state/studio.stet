@@ -17,7 +17,8 @@ import ./grounds
 data Drag { part: Part, from: Vector, before: Sculpture, base: Design }
 
 // Why the last change wasn't made. While it's being dragged, the design is kept to be shown.
-pub data Refusal { message: Text, wanted: Design? = none }
+// One that lingers outlasts a press or a selection, since that may be how its field was left.
+pub data Refusal { message: Text, wanted: Design? = none, lingers: Bool = false }
 
 live saved = storage.slot(
   "design",
@@ -108,11 +109,27 @@ pub fn change(wanted: Design, selected: Part?) {
 }
 
 pub fn set_height(typed: Str) {
-  resized = typed_height.apply(@piece, typed) catch refused { return refuse(refused.reason()) }
+  dismiss_refusal()
+  resized = typed_height.apply(@piece, typed) catch refused {
+    @refusal = Refusal { message: refused.reason(), lingers: true }
+    return
+  }
+
   change(resized.design, @selection)
 }
 
 pub fn refuse(message: Str) { @refusal = Refusal { message } }
+pub fn dismiss_refusal() { @refusal = none }
+
+fn let_refusal_pass() {
+  if @refusal?.lingers != true { dismiss_refusal() }
+}
+
+task end_lingering {
+  restart on @piece
+
+  if @refusal?.lingers == true { dismiss_refusal() }
+}
 
 fn record(before: Desk) {
   if before.piece.design == @piece.design { return }
@@ -157,13 +174,13 @@ pub fn drag_to(place: Vector) {
 }
 
 pub fn end_drag() {
-  @refusal = none
+  let_refusal_pass()
   held = @drag.take() else return
   record(Desk { piece: held.before, kept: @kept })
 }
 
 pub fn cancel_drag() {
-  @refusal = none
+  let_refusal_pass()
   held = @drag.take() else return
   @desk.piece = held.before
   @selection = none

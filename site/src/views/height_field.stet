@@ -1,5 +1,6 @@
 // Shows how tall the piece is, and resizes it to a height that's typed.
 import ../rules/scaling
+import ../state/commands
 import ../state/studio
 
 pub view HeightField() {
@@ -13,6 +14,15 @@ pub view HeightField() {
     @draft = none
   }
 
+  fn press(event: KeyEvent) {
+    if event.key == "Escape" {
+      @draft = none
+    } else if @draft is none {
+      // There's no typing for Ctrl+Z to undo, so it's the piece's, as it is anywhere else.
+      commands.press_anywhere(KeyEvent { ..event, in_text_field: false })
+    }
+  }
+
   <div class="height">
     <label for="height">"Height"</label>
     <input
@@ -23,7 +33,7 @@ pub view HeightField() {
       value={@draft else @shown}
       on.input={@draft = value}
       on.change={if @draft.take() is some(typed) { studio.set_height(typed) }}
-      on.keydown.escape={@draft = none}
+      on.keydown={press(event)}
     />
     <span id="height-unit">"mm"</span>
   </div>

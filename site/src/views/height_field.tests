@@ -165,3 +165,45 @@ test "a half-typed height gives way to a piece that another tab saves" {
   tab.press("tab")
   expect saved_design(tab) == grown_slab() and text_of(tab, "#refusal") == ""
 }
+
+test "a refusal can still be read when the field was left for the board" {
+  tab = open_with(Preset.tern.design())
+  tab.type("Height", "2400")
+
+  // With nothing to undo, Tab goes to a part. The presses are on bare paper, and on a point.
+  if each(none, some((-1400, -1200)), some((0, -950))) is some((x, y)) {
+    press_on(tab, x, y)
+    tab.pointer_up()
+  } else {
+    tab.press("tab")
+  }
+
+  expect text_of(tab, "#refusal").contains("3.2 m wide") and tab.value("Height") == "1,950"
+  expect saved_design(tab) == Preset.tern.design() and tab.is_disabled("Undo")
+}
+
+test "it goes at Escape, or when the piece changes" {
+  tab = open_with(low_slab())
+  enter(tab, "tall")
+  expect tab.is_visible(css("#refusal"))
+  tab.press("escape")
+  expect not tab.is_visible(css("#refusal"))
+  enter(tab, "tall")
+  tab.click("Moon")
+  expect not tab.is_visible(css("#refusal"))
+  enter(tab, "tall")
+  tab.click("Undo")
+  expect not tab.is_visible(css("#refusal"))
+}
+
+test "the keys for Undo and Redo work straight after Enter, but not in the middle of typing" {
+  tab = open_with(low_slab())
+  enter(tab, "1,000")
+  tab.press("ctrl+z")
+  expect saved_design(tab) == low_slab() and tab.value("Height") == "400"
+  tab.press("ctrl+shift+z")
+  expect saved_design(tab) == grown_slab() and tab.value("Height") == "1,000"
+  tab.type("Height", "15")
+  tab.press("ctrl+z")
+  expect saved_design(tab) == grown_slab()
+}
