@@ -35,6 +35,7 @@ pub fn height_of(drawn: Design) -> Int { nearest(Frame(drawn.outline).height, na
 // A half goes away from 0, so that a piece that's the same on both sides stays so.
 fn nearest(amount: Int, divisor: Int) -> Int {
   require divisor > 0
+  claim 2 * (result * divisor - amount).abs() <= divisor
 
   size = (2 * amount.abs() + divisor) / (2 * divisor)
   if amount < 0 { -size } else { size }
@@ -51,8 +52,44 @@ const biases = sixths
   .flat_map(above => sixths.map(below => Bias { above, below }))
   .sorted_by(bias => bias.above.abs() + bias.below.abs())
 
+// Each point and weight is within a millimeter of where it is in a true copy that's `height` tall
+// and centered on the plate. Nothing else differs.
+pub spec fn is_resized(made: Design, drawn: Design, height: Int) -> Bool {
+  is_copy(made, drawn, Frame(drawn.outline), height)
+}
+
+spec fn is_copy(made: Design, drawn: Design, frame: Frame, height: Int) -> Bool {
+  made.thickness == drawn.thickness
+    and is_ring_copy(made.outline, drawn.outline, frame, height)
+    and made.holes.size == drawn.holes.size
+    and (every i, hole in drawn.holes { is_ring_copy(made.holes[i], hole, frame, height) })
+    and made.weights.size == drawn.weights.size
+    and every i, weight in drawn.weights { is_weight_copy(made.weights[i], weight, frame, height) }
+}
+
+spec fn is_ring_copy(made: [Knot], knots: [Knot], frame: Frame, height: Int) -> Bool {
+  made.size == knots.size and every i, knot in knots {
+    made[i].is_corner == knot.is_corner and is_point_copy(made[i].at, knot.at, frame, height)
+  }
+}
+
+// In these two, each error is multiplied by the old height, to keep it whole.
+spec fn is_weight_copy(made: Weight, weight: Weight, frame: Frame, height: Int) -> Bool {
+  made.metal == weight.metal
+    and is_point_copy(made.at, weight.at, frame, height)
+    and 2 * (made.radius * frame.height - weight.radius * 1_000_000 * height).abs() <= frame.height
+}
+
+spec fn is_point_copy(made: Point, point: Point, frame: Frame, height: Int) -> Bool {
+  x = made.x * frame.height - (point.x * 1_000_000 - frame.x) * height
+  y = made.y * frame.height - (point.y * 1_000_000 - frame.y) * height
+  frame.height > 0 and x * x + y * y <= frame.height * frame.height
+}
+
 // Of the ways to round the copy, this takes the one that's nearest to the height.
 pub fn resized(piece: Sculpture, height: Height) -> Sculpture fails Misfit {
+  claim if succeeds { is_resized(result.design, piece.design, height) }
+
   frame = Frame(piece.design.outline)
   width = nearest(frame.width * height, frame.height)
   if width > 2 * sculpture.half_width { fail Misfit.too_wide(width) }
@@ -71,6 +108,8 @@ pub fn resized(piece: Sculpture, height: Height) -> Sculpture fails Misfit {
 }
 
 fn scaled(drawn: Design, frame: Frame, height: Height, bias: Bias) -> Design {
+  claim if succeeds { is_copy(result, drawn, frame, height) }
+
   Design {
     outline: scaled_ring(drawn.outline, frame, height, bias),
     holes: drawn.holes.map(hole => scaled_ring(hole, frame, height, Bias {})),
@@ -91,10 +130,26 @@ fn scaled_weight(weight: Weight, frame: Frame, height: Height) -> Weight {
 }
 
 fn scaled_point(point: Point, frame: Frame, height: Height, bias: Bias) -> Point {
+  claim is_point_copy(result, point, frame, height)
+
   (across, up) = (point.x * nanometers - frame.x, point.y * nanometers - frame.y)
   push = if up > 0 { bias.above } else { bias.below }
-  Point {
-    x: nearest(across * height, frame.height),
-    y: nearest(6 * up * height + push * frame.height, 6 * frame.height),
-  }
+  x = nearest(across * height, frame.height)
+  y = nearest(6 * up * height + push * frame.height, 6 * frame.height)
+  proof within_a_millimeter(
+    x * frame.height - across * height,
+    y * frame.height - up * height,
+    frame.height,
+  )
+
+  Point { x, y }
+}
+
+// Half a millimeter across and five sixths of one up come to less than a whole one.
+proof fn within_a_millimeter(x: Int, y: Int, millimeter: Int) {
+  require 2 * x.abs() <= millimeter and 6 * y.abs() <= 5 * millimeter
+  claim x * x + y * y <= millimeter * millimeter
+
+  prove 4 * x * x <= millimeter * millimeter
+  prove 36 * y * y <= 25 * millimeter * millimeter
 }

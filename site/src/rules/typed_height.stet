@@ -22,6 +22,14 @@ fn explain(misfit: Misfit) -> Text {
 }
 
 pub fn apply(piece: Sculpture, typed: Str) -> Sculpture fails Refusal {
+  claim if whole_number(typed) == scaling.height_of(piece.design) {
+    succeeds and result.design == piece.design
+  } else if succeeds {
+    whole_number(typed) is some(number)
+      and 300 <= number <= 2600
+      and scaling.is_resized(result.design, piece.design, number)
+  }
+
   number = whole_number(typed) else fail Refusal.not_a_height
   if number == scaling.height_of(piece.design) { return piece }
   height = Height.of(number) else fail Refusal.not_a_height
