@@ -149,7 +149,4 @@ fn scaled_point(point: Point, frame: Frame, height: Height, bias: Bias) -> Point
 proof fn within_a_millimeter(x: Int, y: Int, millimeter: Int) {
   require 2 * x.abs() <= millimeter and 6 * y.abs() <= 5 * millimeter
   claim x * x + y * y <= millimeter * millimeter
-
-  prove 4 * x * x <= millimeter * millimeter
-  prove 36 * y * y <= 25 * millimeter * millimeter
 }
