@@ -207,3 +207,12 @@ test "the keys for Undo and Redo work straight after Enter, but not in the middl
   tab.press("ctrl+z")
   expect saved_design(tab) == grown_slab()
 }
+
+test "the height stays beside the thickness, and Redo beside Undo, at any width" {
+  tab = open_with(low_slab())
+  for width in [360, 390, 1000, 1280] {
+    tab.resize(width, 800)
+    expect tab.bounding_box("Height").y == tab.bounding_box("Thickness").y
+    expect tab.bounding_box("Redo").y == tab.bounding_box("Undo").y
+  }
+}

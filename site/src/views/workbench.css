@@ -14,6 +14,8 @@
 }
 
 .tools { display: flex; flex-wrap: wrap; align-items: center; gap: 0.4rem; width: 100% }
+.pair { display: flex; align-items: center }
+.sizes { gap: 0.6rem; margin-right: auto }
 
 select { width: auto; height: 1.75rem; min-height: 0; padding-block: 0; font-size: 0.82rem }
 

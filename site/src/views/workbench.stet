@@ -17,26 +17,30 @@ pub view Workbench() {
       <div class="tools">
         <button class="small" on.click={commands.cut_hole()}>"Cut a hole"</button>
         <button class="small" on.click={commands.hide_weight()}>"Hide a weight"</button>
-        <ThicknessChoice/>
-        <HeightField/>
-        <button
-          class="small ghost icon"
-          aria-label="Undo"
-          data-tip="Undo"
-          disabled={not studio.can_undo}
-          on.click={studio.undo()}
-        >
-          <Icon name={icons.undo_2}/>
-        </button>
-        <button
-          class="small ghost icon"
-          aria-label="Redo"
-          data-tip="Redo"
-          disabled={not studio.can_redo}
-          on.click={studio.redo()}
-        >
-          <Icon name={icons.redo_2}/>
-        </button>
+        <div class="pair sizes">
+          <ThicknessChoice/>
+          <HeightField/>
+        </div>
+        <div class="pair">
+          <button
+            class="small ghost icon"
+            aria-label="Undo"
+            data-tip="Undo"
+            disabled={not studio.can_undo}
+            on.click={studio.undo()}
+          >
+            <Icon name={icons.undo_2}/>
+          </button>
+          <button
+            class="small ghost icon"
+            aria-label="Redo"
+            data-tip="Redo"
+            disabled={not studio.can_redo}
+            on.click={studio.redo()}
+          >
+            <Icon name={icons.redo_2}/>
+          </button>
+        </div>
       </div>
     </header>
     <div class="sheet" on.keydown={commands.press_on_board(event)}>
