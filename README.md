@@ -38,8 +38,13 @@ Escape puts the old figure back.
 
 - The outline, holes and weights are scaled alike, to whole millimeters, and centered on the plate.
   The thickness, the metals, the kinds of point and the site stay. It's one step for Undo.
+- Where plain rounding would miss the height, as at an odd one, an outline's point may be rounded the
+  other way, up or down. A piece that's the same on both sides stays so.
 - Typing the height that's shown changes nothing, even if that's under 300.
 - Anything else that's typed is refused with the reason, and so is a size that's wider than the plate.
+  A comma counts only after the thousands, so "150,5" is refused. The reason stays on the board until
+  the piece changes, another height is entered or Escape is pressed.
+- In the field, Ctrl+Z undoes typing until that's entered, and then undoes changes to the piece.
 - **A size is also refused if the copy wouldn't be sound:** if a wall would be under 20 mm, two
   points under 40 mm apart, or a weight under 40 or over 1,000 mm across. Nothing is moved or
   trimmed to fit, since it would no longer be a scale copy.
@@ -143,6 +148,14 @@ and that neither of those pushes out the kept one. That the page's buttons go by
 the browser has the kept design after a reload, are only tested. If there's no room to store it, the
 page says so, and doesn't save over it.
 
+**A resized piece is a true scale copy.** It's proved that each point of the outline and the holes,
+and each weight's place, is within 1 mm of where an exact, centered copy of that height has it, that
+each radius is within half a millimeter, and that the thickness, the metals and the kinds of point are
+unchanged. It's also proved that the height that's shown changes nothing, and that no other number
+outside 300 to 2,600 is taken. Measuring the old outline's height and middle is only tested, against
+a plain model on random pieces. So are reading the typed text, that a size that fits is accepted, the
+height that results, and that one Undo brings back exactly the piece that was there.
+
 **A design that's saved and opened again is exactly the same.** This is proved of the file's text,
 and so is that it's never refused. Downloading and reading the file are only tested. No file can put
 an unsound design on the board, since the board holds only designs that were accepted as above.
@@ -169,6 +182,10 @@ The proofs are about calls that return, and don't rule out a panic.
   may miss some ballast, or some that's steadier.
 - **The hold on the face uses the whole weight,** even on a slope along, where it's up to 0.4% less.
 - **A wanted lean is in whole degrees,** so a flat base can't be given one on a slope such as 0.5°.
+- **A resized curve can miss the typed height,** since its points have to stay within 1 mm of a true
+  copy's. About 1 random piece in 300 is 1 mm out, and one whose long curve is steered by two points
+  45 mm apart was up to 5 mm out. The field shows the real height. Each resize rounds afresh, so use
+  Undo, and not the old height, to get a piece back exactly.
 - **Any dip is a pose.** A 2 m circle through four points is a hair out of round, so it has eight,
   each under 0.3 mm deep.
 - **A neck may be any width,** and under 4 mm the exported curve may cross itself.
