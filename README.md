@@ -85,92 +85,96 @@ ballasted piece at the wanted lean.
 
 ## The rules that it keeps
 
-The roll is measured every 0.1°, so that's how fine the poses and tipping points are.
+The rules below share these gaps, which are only tested:
 
-**A pose is stable only if a small roll either way raises the center of mass.** This is proved for
-any list of true heights through a turn, whether or not it ends where it began, so it covers any
-slope. A level stretch or a ledge never counts. A small roll is 0.1°, or 0.2° to the right where two
-neighboring heights tie. It's also proved that a tipping point is the first place beyond which the
-height drops, and that the center rises on the way there. Working out the heights from the shape and
-the slope is only tested, against a plain model on random pieces and slopes. It's proved that a slope
+- **Working out the figures** from a shape and its site: the mass, the heights of its center, the
+  pushes, the lever and the hold on the face, and the wind's push. The proofs take those as given.
+  The tests use figures worked out by hand, and a plain model on random pieces and sites.
+- **The page itself:** that its controls go by these rules and pass on the site and the wanted lean,
+  that it words and draws their answers rightly, and that the browser keeps what's saved.
+
+The proofs are about calls that return, and don't rule out a panic. REVIEWS.md lists known bugs.
+
+**A pose is stable only if a small roll either way raises the center of mass.** This is proved, on any
+slope. A level stretch or a ledge never counts. The roll is measured every 0.1°, so a small roll is
+0.1°, or 0.2° to the right where two neighboring heights tie. It's also proved that a tipping point is
+the first place beyond which the center drops, that the center rises on the way there, and that a slope
 across and a gust change no pose.
 
-**Each resting pose is listed once, in rolling order.** This is proved of the list that the table
-and the chart are drawn from, and so is that no stable step is left out. Drawing them is only tested.
+**Each resting pose is listed once, in rolling order.** This is proved, and so is that no stable pose
+among those 0.1° steps is left out.
 
-**Ballast lies wholly inside solid steel.** For every weight, suggested or placed by hand, it's
-proved that its rim is at least 20 mm from every point of every edge and from every other weight,
-and that each whole-millimeter place in it or in that wall is inside the outline and outside each
-hole. A place is inside if a ray from it crosses an odd number of edges. The code is proved to follow
-that rule, and never to count a place beyond a shape's corners. All this holds because each design
-is checked, and refused if it fails. The edges are those of a polygon that stands for the curve.
-That the two are within 2 mm is only tested, so the true wall may be as thin as 18 mm.
+**Ballast lies wholly inside solid steel.** It's proved that every weight, suggested or placed by hand,
+is inside the outline and outside each hole, with 20 mm between its rim and any edge or other weight.
+That holds because each design is checked, and refused if it fails. The check uses a polygon that
+stands for the curve. That the two are within 2 mm is only tested, so the true wall may be as thin as
+18 mm.
 
-**A design is accepted just when it's sound.** This is proved both ways, of the same polygons.
-Besides burying its weights, a sound design keeps to the limits below, and no edge of it crosses or
-touches any but its two neighbors. Each hole starts inside the outline and outside the other holes,
-and there are 20 mm between each corner of one of those shapes and each edge of another. The test
-for crossing is proved to miss none. That it finds no false crossing, and that the test for 20 mm
-refuses nothing that's clear, are only tested. The curve itself can cross where two edges are within
-4 mm. That's refused only if it leaves the piece without a positive moment of inertia, which a
-sound design also needs.
+**A design is accepted if it's sound, and refused if it isn't.** Both are proved, of the same polygons.
+In a sound design:
+
+- the weights are buried, and the piece keeps to the plate and the counts under "What it assumes";
+- no edge crosses or touches any but its two neighbors;
+- each hole is inside the outline and outside the other holes, with 20 mm of steel round it;
+- the moment of inertia is positive.
+
+The check for crossing edges is proved to miss none. That it finds no false crossing, and that the
+check for 20 mm refuses nothing that's clear, are only tested. The curve itself can still cross where
+two edges are within 4 mm, and that's refused only if the moment of inertia isn't positive.
 
 **A suggestion adds up to four weights of the chosen metal, and changes nothing else.** This is
 proved. That the wanted lean is then a listed pose on the site is checked on every call. That the
 search finds ballast is only tested, and it can miss some that exists. On a flat side, it goes on
-toward a center of mass that's a tenth of the way in, while it has pockets and room, which is only
-tested too.
+adding ballast while it has pockets and room, until the center of mass is a tenth of the way in from
+the edge. That's only tested too.
 
-**The verdict is a warning if one adult could push the piece out of its most upright pose,** to
-either side or onto its face. It's proved that no listed pose is nearer to upright, and the rest is
-proved of the pushes that were worked out. Working them out is only tested. A suggestion gets its
-warning from the same rule, which is proved to judge the pose that it's asked about. That the page
-asks about the wanted lean, and shows the answer, is only tested. A base that's flatter than a circle
-of about 10 m radius is said not to sway.
+**There's a warning if one adult could push the piece over,** to either side or onto its face. This is
+proved for one pose: the most upright one in a verdict, and the wanted lean in a suggestion. The other
+poses get no warning, here or in the next rule.
 
-**No verdict or suggestion goes without a warning if the site would fell the piece.** It's proved
-that a verdict is a warning if there's no pose or its pose leans by over 45°. It's proved that a
-verdict or a suggestion has one if the lever on the face is 0 or less, or if any whole gust up to the
-site's matches the weight's hold. "Blows over at" is proved to be the least whole gust that does, and
-the plate that's named to be the thinnest stock one for which the site's gust doesn't. Working out
-the lever, the hold and the wind's push is only tested, by hand and against a plain model on random
-pieces and sites. So are the order of the warnings, their words, and that the page passes on its site.
+**There's a warning if the site would fell the piece.** It's proved that a verdict or a suggestion has
+one if the lever on the face is 0 or less, or if any whole gust up to the site's matches the weight's
+hold. It's proved that a verdict also has one if there's no pose, or its pose leans by over 45°. "Blows
+over at" is proved to be the least whole gust that fells the piece, and the plate that's named to be
+the thinnest stock one that would stand the site's gust. The order of the warnings is only tested.
 
 **A verdict that isn't a warning gives the lightest steady push first.** It gives the easiest push to
 a side and the push on the face, in newtons and people. If they read the same, the face comes first.
-It's proved that the first figure is that of the lightest push that was worked out. Rounding it,
-counting the people, the second figure, the way that each is said to go, and that the page shows them
-are only tested.
+It's proved that the first figure is the lighter one. Rounding it, counting the people, the second
+figure, and the way that each push is said to go are only tested.
 
 **Choosing a starting shape or opening a file never loses the design that was on the board.** It's
-proved that the design is then kept, unless it's still on the board or is an unchanged starting shape,
-and that neither of those pushes out the kept one. That the page's buttons go by this rule, and that
-the browser has the kept design after a reload, are only tested. If there's no room to store it, the
-page says so, and doesn't save over it.
+proved that the design becomes "My last design", in place of any earlier one. The exceptions are an
+unchanged starting shape, and a design that's replaced by itself, which are proved to leave "My last
+design" as it was. If there's no room to store the design, the page says so, and doesn't save over it.
 
-**A resized piece is a true scale copy.** It's proved that each point of the outline and the holes,
-and each weight's place, is within 1 mm of where an exact, centered copy of that height has it, that
-each radius is within half a millimeter, and that the thickness, the metals and the kinds of point are
-unchanged. It's also proved that the height that's shown changes nothing, and that no other number
-outside 300 to 2,600 is taken. Measuring the old outline's height and middle is only tested, against
-a plain model on random pieces. So are reading the typed text, that a size that fits is accepted, the
-height that results, and that one Undo brings back exactly the piece that was there.
+**A resized piece is a true scale copy.** It's proved that each point and each weight is within 1 mm of
+its place in an exact, centered copy, that each radius is within half a millimeter, and that the
+thickness, the metals and the kinds of point are unchanged. It's also proved that entering the height
+that's shown changes nothing, and that no other number outside 300 to 2,600 is taken.
+
+- Measuring the old outline, reading the typed text, the height that results, and that one Undo brings
+  back exactly the piece that was there are only tested.
+- It isn't proved that a size that fits is accepted. Rounding can get one refused if a wall is close to
+  20 mm, even when the piece is growing.
+- The proof covers the points, and not the curve between them or the balance. Rounding has been seen to
+  move a lean by 0.8°, so check the lean after resizing.
 
 **A design that's saved and opened again is exactly the same.** This is proved of the file's text,
-and so is that it's never refused. Downloading and reading the file are only tested. No file can put
-an unsound design on the board, since the board holds only designs that were accepted as above.
+and so is that it's never refused. No file can put an unsound design on the board, since the board
+holds only designs that were accepted as above.
 
-Mass, the time of a sway and the motion are only tested, mostly against figures worked out by hand
-for shapes such as a slab, a wedge and a half disc. So is that the motion never gains energy, that
-it's the same to the left as to the right, and that one nudge can't tip a resting piece, on any slope.
-The rule that stops a runaway is proved to do so within two turns, and never on level ground. That
-the park goes by it, and that the site is kept, are only tested.
-The exported file is only tested too. It's read back as a cutter would read it, and has to give the
-piece's shape and center of mass, on random pieces, in every sheet and at every scale.
+**The park stops a runaway within two turns.** It's proved that a piece is stopped once it's two turns
+downhill from the top of its run, and never on level ground. Keeping track of that top is only tested.
 
-**A number stays on the same line as its unit,** by a no-break space. This is only tested.
+These are only tested:
 
-The proofs are about calls that return, and don't rule out a panic.
+- The time of a sway. A base that's flatter than a circle of about 10 m radius is said not to sway.
+- The motion never gains energy, and is the same to the left as to the right. One nudge can't tip a
+  resting piece, on any slope.
+- The exported file, read back as a cutter would read it, has the piece's shape and center of mass, on
+  random pieces, in every sheet and at every scale.
+- A number stays on the same line as its unit, by a no-break space.
 
 ## Its limits
 
