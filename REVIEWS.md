@@ -77,3 +77,75 @@ These follow from gaps that README.md names, so they aren't counted as bugs.
   six holes resized, and was searched for ballast, in under a second each.
 
 Not tried: browsers other than Chromium, and cutting or weighing the exported model.
+
+## 2027-01-09, a second look, at 8d102da
+
+The code is the same, so the bugs above still stand. This review left the Height field alone, and
+looked at small screens, touch, the table's figures, the park and the exported model. It found no
+wrong figure. Each bug was seen in Chromium, with real pointer events and an emulated touch screen.
+
+### Bugs, worst first
+
+**1. On an upright tablet, the board jumps under a drag, and the point flickers by 90 mm.**
+
+- Input: open the Tern at 820 × 1180, without scrolling. Drag the top of its head, at (690, 790),
+  slowly upward, a pixel at a time.
+- Right: the point follows the finger, by 4 mm for each pixel, and the board keeps still. It does so
+  once the page is scrolled down by 150 px. Dragging the outline is the spec's main way to design.
+- Seen: from 78 px on, the point's y reads 1104, 1108, 1020, 1116, 1028, 1124, 1036, and so on, while
+  the finger only goes up. The whole board jumps by 23 px each time, 23 times in one drag, and the
+  verdict flips between green and red. So the point can be dropped and saved 90 mm from the finger.
+- Also: the same at 800 × 1280, and with a mouse in a window of 950 × 1080.
+
+**2. In a short window, a refused change gives no reason that can be seen.**
+
+- Input: open the Tern on a phone held sideways, 844 × 390. Scroll to the tools under the board, tap
+  the weight, and tap Larger three times.
+- Right: the third tap is refused, and she sees "A weight needs 20 mm of steel all round it."
+- Seen: the button seems dead. The message is drawn 355 px above the top of the screen. In a window of
+  900 × 700, with a mouse, it's 50 px above.
+
+**3. On a phone, tapping a small hole selects one of its points, and not the hole.** This one is small.
+
+- Input: open the Tern at 390 × 844. With nothing selected, tap its eye, 2 px off the center. Then tap
+  Remove.
+- Right: the hole is selected, with Smaller and Larger, and Remove takes it away. README.md says that a
+  hole shows its points once it's selected.
+- Seen: the hole is selected while the finger is down, and a point of it once the finger lifts. Remove
+  leaves a hole of three points. Of 25 taps spread over the eye, only the one at its very center kept
+  the hole.
+
+### For the owner to decide
+
+- **A green verdict can promise four adults where one would do,** since wind and people are judged
+  apart. With a gust of 36, the Seed is green: "It takes 1,325 N, about 4 adults, to push it onto its
+  face", and that gust is stated just below. By README.md's own formulas, it takes 131 N during the
+  gust. The page doesn't say that its pushes are for still air.
+- **A file that's only been looked at pushes out her unsaved design.** Cut a hole in the Tern, open a
+  file, choose the Moon, and reload. Her Tern is gone, with no warning, and "My last design" is the
+  file, which she has on disk anyway. Should an unchanged file count as an unchanged starting shape does?
+- **Adding a point, without moving it, can change the lean by 16°.** On the Seed, click the + at
+  (646, -810), or press "Add a point" on Point 1. The curve moves by 13 mm, and "upright" becomes
+  "leaning 15.7° right". On the other starting shapes, no + moves the lean by more than 1.4°.
+- **On a phone held sideways, the board is nearly twice the screen's height, and a swipe on it doesn't
+  scroll.** Once it fills the screen, the only way past is by the 18 px margin on each side.
+- **"There’s no room for a hole" can be untrue.** It's said of a post 130 mm wide, which opens from a
+  file with a hole 80 mm across.
+- **Undo goes back 200 steps,** which README.md doesn't say, and each press of an arrow is one.
+
+### What else was tried, and held
+
+- On 40 random pieces and sites, the table's pushes, lifts and energies, the push on the face, "Blows
+  over at" and the time of a sway matched a separate model in Python.
+- 42 downloaded models, of seven pieces at each scale in plywood and aluminum, were read back and
+  weighed. Each rested within 0.1° of the page's lean, also with rods of the rounded sizes that it lists.
+- Every wanted lean, on the starting shapes in both metals, on three of them on slopes, and on 40 random
+  pieces. Each suggestion that gave no warning made its lean the verdict's.
+- 3,000 odd pieces, most of them slivers or tiny, half of them on a random site, through the rules. None
+  panicked or hung, and no nudge tipped one.
+- Back and reload with the controls changed, also on a slow link and after another tab's edits. Storage
+  that's blocked, which the page reports. The same file opened twice. Undo and Redo by keys from the
+  sliders, menus and chart. A drag that leaves the board, and a right click during one.
+- Twelve nudges in a row on the steepest slopes, and then "Stand it up".
+
+Not tried: browsers other than Chromium, a real touch screen, and a screen reader.
