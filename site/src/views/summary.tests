@@ -59,3 +59,20 @@ test "a thick post's verdict gives the push to its side first" with test_tabs {
     ", and 3,080 N, about 8 adults, to push it onto its face. These are steady"
   )
 }
+
+test "in a gust that the seed stands, its verdict says that the pushes are for still air"
+    with test_tabs {
+  tab = open_with(Preset.seed.design())
+  pushes = "It takes 1,325 N, about 4 adults, to push it onto its face,"
+    + " and 5,692 N, about 15 adults, to tip it 180.0° to the right."
+    + " These are steady pushes, and pushing in time with the sway takes less."
+  still_air = "They are for still air, and in a gust it takes less to push it onto its face."
+  one_pose = "It has just one resting pose, so it rolls back from any other."
+  tab.type("Strongest gust", "0")
+  expect text_of(tab, ".good #verdict span") == "{pushes} {one_pose}"
+  tab.type("Strongest gust", "38")
+  expect text_of(tab, ".poor #verdict strong") == "The wind could blow it over."
+  expect not text_of(tab, "#verdict span").contains("still air")
+  tab.type("Strongest gust", "36")
+  expect text_of(tab, ".good #verdict span") == "{pushes} {still_air} {one_pose}"
+}
