@@ -55,6 +55,14 @@ pub fn verdict(roll: Roll) -> Verdict {
       and result.detail.starts_with("It takes {effort(lightest_push(roll, home))},")
   }
 
+  // On a site that has wind, nobody is left to think that those pushes hold in it.
+  claim if result.tone != :poor and roll.site.gust > 0 {
+    roll.home() is some(home)
+      and result.detail.starts_with(both_pushes(roll, home))
+      and both_pushes(roll, home)
+        .ends_with(" They are for still air, and in a gust it takes less to push it onto its face.")
+  }
+
   home = roll.home() else return restless(roll)
   lean = rolling.lean_at(F64(home.step))
   if lean.abs() > most_lean {

@@ -243,4 +243,22 @@ test "no piece goes without a warning if a plain model says that its site would 
   expect plain.felling_gust(piece.design, lean, site) > F64(site.gust) * 0.999
 }
 
+test "a gust that a piece stands adds one sentence to its verdict, and none to a warning" (
+  seed: u16,
+  site: Site,
+) {
+  set_time_limit(120s)
+  drawn = sketch(seed).design
+  (windy, calm) = (verdict_on(drawn, site: site), verdict_on(drawn, site: Site { ..site, gust: 0 }))
+  expect not calm.detail.contains("still air")
+  if windy.tone == :poor or site.gust == 0 {
+    expect not windy.detail.contains("still air")
+    return
+  }
+
+  steady = "pushing in time with the sway takes less."
+  still_air = "They are for still air, and in a gust it takes less to push it onto its face."
+  expect windy == Verdict { ..calm, detail: calm.detail.replace(steady, "{steady} {still_air}") }
+}
+
 expect [100.0, 101.0, 400.0, 401.0].map(pushers) == ["a child", "1 adult", "1 adult", "2 adults"]
