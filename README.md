@@ -128,9 +128,10 @@ search finds ballast is only tested, and it can miss some that exists. On a flat
 adding ballast while it has pockets and room, until the center of mass is a tenth of the way in from
 the edge. That's only tested too.
 
-**There's a warning if one adult could push the piece over,** to either side or onto its face. This is
-proved for one pose: the most upright one in a verdict, and the wanted lean in a suggestion. The other
-poses get no warning, here or in the next rule.
+**There's a warning if one adult could push the piece over in still air,** to either side or onto its
+face. This is proved for one pose: the most upright one in a verdict, and the wanted lean in a
+suggestion. The other poses get no warning, here or in the next rule. In a gust, one adult may fell a
+piece that has no warning.
 
 **There's a warning if the site would fell the piece.** It's proved that a verdict or a suggestion has
 one if the lever on the face is 0 or less, or if any whole gust up to the site's matches the weight's
@@ -140,8 +141,9 @@ the thinnest stock one that would stand the site's gust. The order of the warnin
 
 **A verdict that isn't a warning gives the lightest steady push first.** It gives the easiest push to
 a side and the push on the face, in newtons and people. If they read the same, the face comes first.
-It's proved that the first figure is the lighter one. Rounding it, counting the people, the second
-figure, and the way that each push is said to go are only tested.
+It's proved that the first figure is the lighter one, and that if the site's gust is above 0, the
+verdict goes on to say that the pushes are for still air. Rounding the figure, counting the people, the
+second figure, and the way that each push is said to go are only tested.
 
 **Choosing a starting shape or opening a file never loses the design that was on the board.** It's
 proved that the design becomes "My last design", in place of any earlier one. The exceptions are an

@@ -121,8 +121,10 @@ fn both_pushes(roll: Roll, pose: Pose) -> Text {
     (face, side)
   }
 
-  "It takes {first}, and {second}."
+  pushes = "It takes {first}, and {second}."
     + " These are steady pushes, and pushing in time with the sway takes less."
+  if roll.site.gust == 0 { return pushes }
+  "{pushes} They are for still air, and in a gust it takes less to push it onto its face."
 }
 
 // What to say of a pose that the site would fell the piece from, or that one adult could.
