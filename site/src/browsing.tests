@@ -3,6 +3,7 @@ import json
 import test_tabs { BrowserTab, css, open_blank_tab }
 import ./rules/design { Design }
 import ./rules/siting { Site }
+import ./rules/vector { Vector }
 
 // Opens the page on a saved design, without the sway that it usually begins with.
 pub fn open_with(drawn: Design, site: Site = Site {}) -> BrowserTab {
@@ -35,4 +36,35 @@ pub fn press_on(tab: BrowserTab, x: Int, y: Int) {
 pub fn drop_on(tab: BrowserTab, x: Int, y: Int) {
   point_to(tab, x, y)
   tab.pointer_up()
+}
+
+// Where a place on the board is now, in pixels from the window's top left corner.
+pub fn in_window(tab: BrowserTab, x: Int, y: Int) -> Vector {
+  board = tab.bounding_box(css("#board"))
+  Vector { x: board.x, y: board.y }
+    + Vector { x: F64(x + 1580), y: F64(1380 - y) } * board.width / 3160.0
+}
+
+// A finger or a mouse. It goes to places in the window, so it doesn't follow a board that moves.
+pub type Hand = finger | mouse
+
+fn on_page(tab: BrowserTab, at: Vector) -> Vector {
+  page = tab.bounding_box(css("body"))
+  at - Vector { x: page.x, y: page.y }
+}
+
+pub fn Hand.press(self, tab: BrowserTab, at: Vector) {
+  Vector { x, y } = on_page(tab, at)
+  if self == :finger { return tab.finger_down(css("body"), x, y) }
+  tab.point_at(css("body"), x, y)
+  tab.pointer_down()
+}
+
+pub fn Hand.move(self, tab: BrowserTab, to: Vector) {
+  Vector { x, y } = on_page(tab, to)
+  if self == :finger { tab.finger_move(css("body"), x, y) } else { tab.point_at(css("body"), x, y) }
+}
+
+pub fn Hand.lift(self, tab: BrowserTab) {
+  if self == :finger { tab.finger_up() } else { tab.pointer_up() }
 }

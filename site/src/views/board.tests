@@ -1,7 +1,10 @@
 import json
-import test_tabs { css }
-import ../browsing { drop_on, open_with, point_to, press_on, saved_design, text_of }
+import test_tabs { BrowserTab, css }
+import ../browsing {
+  Hand, drop_on, in_window, open_with, point_to, press_on, saved_design, text_of,
+}
 import ../rules/design { Design }
+import ../rules/presets { Preset }
 import ../rules/samples { box, corner, half_disc, post, slab, smooth, weight_at }
 import ../rules/siting { Site }
 
@@ -96,4 +99,32 @@ test "on a slope, it's drawn where the piece meets that slope" {
   standing = open_with(post(400), site: Site { along: -50 })
   along_base = standing.attribute(css("#ground-line"), "transform") else ""
   expect along_base.ends_with(" -1000) rotate(0)")
+}
+
+// The y that the tools give for the selected point.
+fn selected_y(tab: BrowserTab) -> Int {
+  text_of(tab, "#selected").words().list()[3].to_int() else panic("a point is selected")
+}
+
+test "in one column, the board keeps still while the tern's head is pulled until it falls" {
+  set_time_limit(120s)
+  (hand, wide, tall): (Hand, Int, Int) = each((:finger, 820, 1180), (:mouse, 950, 1080))
+  tab = open_with(Preset.tern.design())
+  tab.resize(wide, tall)
+  (board, head) = (tab.bounding_box(css("#board")), in_window(tab, 690, 790))
+  hand.press(tab, head)
+  var last_y = selected_y(tab)
+
+  // A finger makes eight moves on its way to each place.
+  stride = if hand == :finger { 5 } else { 1 }
+  for pixels in stride..=100 by stride {
+    hand.move(tab, head - Vector { y: F64(pixels) })
+    expect tab.bounding_box(css("#board")) == board and selected_y(tab) >= last_y
+    last_y = selected_y(tab)
+  }
+
+  expect text_of(tab, ".poor #verdict strong") == "It won’t stand up."
+  hand.lift(tab)
+  under_hand = Vector { x: 690.0, y: 790.0 + 100.0 * 3160.0 / board.width }
+  expect (Vector.from(saved_design(tab).outline[6].at) - under_hand).length() <= 5.0
 }
