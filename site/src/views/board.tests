@@ -1,11 +1,13 @@
 import json
+import random
 import test_tabs { BrowserTab, css }
 import ../browsing {
   Hand, drop_on, in_window, open_with, point_to, press_on, saved_design, text_of,
 }
 import ../rules/design { Design }
+import ../rules/plane { Point }
 import ../rules/presets { Preset }
-import ../rules/samples { box, corner, half_disc, post, slab, smooth, weight_at }
+import ../rules/samples { box, corner, half_disc, post, regular, slab, smooth, weight_at }
 import ../rules/siting { Site }
 
 with test_tabs
@@ -127,4 +129,48 @@ test "in one column, the board keeps still while the tern's head is pulled until
   hand.lift(tab)
   under_hand = Vector { x: 690.0, y: 790.0 + 100.0 * 3160.0 / board.width }
   expect (Vector.from(saved_design(tab).outline[6].at) - under_hand).length() <= 5.0
+}
+
+// Whether a place on the board can be reached without scrolling.
+fn is_in_reach(tab: BrowserTab, at: Point, window_height: Int) -> Bool {
+  0.0 < in_window(tab, at.x, at.y).y < F64(window_height)
+}
+
+test "in any window, however it's scrolled, a dragged point stays under the pointer on a still board" {
+  set_time_limit(120s)
+
+  // The last two are at the end of the page, which gets shorter as the polygon loses poses.
+  (wide, tall, scroll): (Int, Int, Int) = each(
+    (360, 1400, 0),
+    (390, 844, 500),
+    (844, 390, 900),
+    (820, 1180, 0),
+    (820, 1180, 200),
+    (1280, 800, 150),
+    (1400, 1600, 9000),
+    (700, 2600, 9000),
+  )
+
+  var rng = random.new(wide + scroll)
+  for drawn in [Preset.seed.design(), Design { outline: regular(12, 500) }] {
+    tab = open_with(drawn, site: Site { gust: 20 })
+    tab.resize(wide, tall)
+    tab.scroll_by(css("h1"), 0.0, F64(scroll))
+    board = tab.bounding_box(css("#board"))
+    shown = drawn.outline.filter(knot => is_in_reach(tab, knot.at, tall))
+    held = shown[rng.below(shown.size)].at
+    Hand.mouse.press(tab, in_window(tab, held.x, held.y))
+    for _ in 0..12 {
+      to = Point { x: held.x + rng.between(-500, 500), y: rng.between(-1300, 1300) }
+      if not is_in_reach(tab, to, tall) { continue }
+      Hand.mouse.move(tab, in_window(tab, to.x, to.y))
+      expect tab.bounding_box(css("#board")) == board
+      expect tab.is_visible(css("#refusal")) or (selected_y(tab) - to.y).abs() <= 10
+    }
+
+    verdict = text_of(tab, "#verdict")
+    Hand.mouse.lift(tab)
+    expect text_of(tab, "#verdict") == verdict
+    tab.close()
+  }
 }
