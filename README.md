@@ -12,6 +12,8 @@ every way that it can rest and what would tip it. It's written in Stet, whose pa
 
 - **Shape it** on the drawing board. Drag a point, a hole or a weight, or pull a + to make a new
   point. A selected hole shows its own points. Escape cancels a drag, and Ctrl+Z undoes.
+- **The board keeps still under a drag,** while the verdict follows the shape. In one column, a verdict
+  that grows lies over the top of the park, and the page makes room for it when the drag ends.
 - **With keys,** Tab selects each part, the arrows move it, and Delete removes it. Enter goes to its
   tools, where Add a point does what a + does.
 - **It's saved** in the browser. If what's saved can't be opened, the page says so, and at the next

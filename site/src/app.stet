@@ -2,6 +2,7 @@ import widgets/tooltips
 import ./rules/design { Design }
 import ./rules/presets { Preset }
 import ./state/commands
+import ./state/layout
 import ./state/studio
 import ./state/sway
 import ./views/chart { Chart }
@@ -34,12 +35,13 @@ view Page() {
         <ModelPanel/>
       </div>
       <div class="column">
-        <Summary/>
+        <div id="summary" style.--held={if layout.held is some(held) { "{held.summary}px" } else { none }}><Summary/></div>
         <Park/>
         <Chart/>
         <PoseTable/>
       </div>
     </div>
+    if layout.held is some(held) { <div class="strut" style.height="{held.page}px"></div> }
     <tooltips.Tooltips/>
   </main>
 }

@@ -7,6 +7,7 @@ import ../rules/sculpture { half_height, half_width }
 import ../rules/vector { Vector }
 import ../state/advice
 import ../state/grounds
+import ../state/layout
 import ../state/studio
 import ./marks { CenterMark }
 
@@ -29,7 +30,10 @@ pub view Board() {
     pixels = if event.touch { 24.0 } else { 14.0 }
     place = place_of(event)
     match picking.target_at(studio.piece, studio.selection, place, pixels * width / event.width) {
-      some(target) => studio.begin_drag(target, place)
+      some(target) => {
+        layout.measure()
+        studio.begin_drag(target, place)
+      }
       none => studio.select(none)
     }
   }

@@ -1,4 +1,4 @@
-.summary { order: -1; padding: 0.8rem 1rem }
+.summary { padding: 0.8rem 1rem }
 .good { --tone: var(--rest) }
 .fair { --tone: light-dark(#8a5a00, #f0c060) }
 .poor { --tone: var(--tip) }
