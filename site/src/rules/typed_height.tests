@@ -57,3 +57,25 @@ test "a size that can't be built is refused with its own reason" {
   expect reason_for(Design { ..slab(), weights: [weight_at(0, 0, 400)] }, "2600")
     == "It can’t be 2,600 mm tall. A weight would be over 1,000 mm across."
 }
+
+// This is the tern with the ballast that's suggested for 15° right.
+fn ballasted_tern() -> Design {
+  tern = Preset.tern.design()
+  Design { ..tern, weights: tern.weights + [weight_at(620, -121, 313), weight_at(1003, 511, 30)] }
+}
+
+test "a piece grows though its ballast is right against the wall" {
+  moon = Design {
+    ..Preset.moon.design(),
+    weights: [weight_at(-735, -341, 219, :tungsten), weight_at(-888, 36, 102, :tungsten)],
+  }
+
+  (drawn, height) = each((ballasted_tern(), 2000), (moon, 1930))
+  expect reason_for(drawn, "{height}") == none
+  expect scaling.height_of(apply(Sculpture(drawn), "{height}").design) == height
+}
+
+test "but it still can't shrink" {
+  expect reason_for(ballasted_tern(), "1500")
+    == "It can’t be 1,500 mm tall. A weight needs 20 mm of steel all round it."
+}
