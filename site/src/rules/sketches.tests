@@ -3,6 +3,7 @@ import math { pi, tau }
 import random { Rng }
 import ./curve { Knot }
 import ./design { Design, Metal, Weight }
+import ./editing { Part }
 import ./sculpture { Sculpture }
 import ./vector { Vector }
 
@@ -23,6 +24,20 @@ pub fn sketch(seed: Int) -> Sculpture {
     weight = Weight { at, radius, metal: Metal.all[rng.below(Metal.all.size)] }
     wanted = Design { ..piece.design, weights: piece.design.weights + [weight] }
     piece = Sculpture(wanted) catch _ { continue }
+  }
+
+  piece
+}
+
+// A sketch whose holes and weights have each been slid until they're right against a wall.
+pub fn tight_sketch(seed: Int) -> Sculpture {
+  var rng = random.new(seed), piece = sketch(seed)
+  holes = List.filled_by(piece.design.holes.size, i => Part.hole(i))
+  for part in holes + List.filled_by(piece.design.weights.size, i => Part.weight(i)) {
+    way = Vector.unit(tau * rng.float())
+    for stride in [100.0, 10.0, 1.0] {
+      loop { piece = Sculpture(editing.moved(piece.design, part, way * stride)) catch _ { break } }
+    }
   }
 
   piece

@@ -1,6 +1,7 @@
 import ./design { Design }
 import ./presets { Preset }
 import ./samples { box, slab, weight_at }
+import ./sketches { tight_sketch }
 
 fn reason_for(drawn: Design, typed: Str) -> Text? {
   _ = apply(Sculpture(drawn), typed) catch Refusal(refused) { return refused.reason() }
@@ -78,4 +79,37 @@ test "a piece grows though its ballast is right against the wall" {
 test "but it still can't shrink" {
   expect reason_for(ballasted_tern(), "1500")
     == "It can’t be 1,500 mm tall. A weight needs 20 mm of steel all round it."
+}
+
+// Tries each height up to `tallest`. One that's refused for a wall has to blame rounding, and name
+// the nearest that's taken. Returns how many those were.
+fn check_growth(drawn: Design, tallest: Int) -> Int {
+  var count = 0
+  for height in scaling.height_of(drawn) + 1..=tallest {
+    reason = reason_for(drawn, "{height}") else continue
+    if ["plate", "300 to 2,600", "over 1,000 mm"].any(limit => reason.contains(limit)) { continue }
+    var nearest = height + 1
+    while reason_for(drawn, "{nearest}") is not none {
+      // This goes 1 up, 1 down, 2 up, 2 down and so on.
+      nearest = if nearest > height { 2 * height - nearest } else { 2 * height - nearest + 1 }
+    }
+
+    expect reason
+      == "It can’t be {height.with_commas()} mm tall. A wall would be under 20 mm, only because of"
+        + " rounding. The nearest height that works is {nearest.with_commas()} mm."
+    count += 1
+  }
+
+  count
+}
+
+test "each greater height of the ballasted tern is taken, or else the nearest that would be is named" {
+  set_time_limit(120s)
+  _ = check_growth(ballasted_tern(), 2250)
+}
+
+test "so it is with any piece whose holes and weights are right against their walls" {
+  set_time_limit(120s)
+  drawn = tight_sketch(each(0..30)).design
+  _ = check_growth(drawn, scaling.height_of(drawn) + 25)
 }
