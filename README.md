@@ -50,6 +50,10 @@ Escape puts the old figure back.
 - **A size is also refused if the copy wouldn't be sound:** if a wall would be under 20 mm, two
   points under 40 mm apart, or a weight under 40 or over 1,000 mm across. Nothing is moved or
   trimmed to fit, since it would no longer be a scale copy.
+- **Growing makes no wall thinner, but rounding can.** Then the holes and weights are rounded afresh,
+  each away from what's nearest to it. If a wall is still under 20 mm, the height is refused. The
+  refusal says that rounding is the cause, and names the nearest height that would be taken, the taller
+  on a tie. That may be the piece's own.
 
 ## The site
 
@@ -160,7 +164,9 @@ that's shown changes nothing, and that no other number outside 300 to 2,600 is t
 - Measuring the old outline, reading the typed text, the height that results, and that one Undo brings
   back exactly the piece that was there are only tested.
 - It isn't proved that a size that fits is accepted. Rounding can get one refused if a wall is close to
-  20 mm, even when the piece is growing.
+  20 mm, even when the piece is growing: the Tern with lead for 15° right refuses 8 of its 300 greater
+  heights. It's proved that a greater height that's refused for a wall is put down to rounding, and that
+  the height that's named is the nearest that would be taken. The wording is only tested.
 - The proof covers the points, and not the curve between them or the balance. Rounding has been seen to
   move a lean by 0.8°, so check the lean after resizing.
 

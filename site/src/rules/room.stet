@@ -30,7 +30,7 @@ pub fn spots(piece: Sculpture) -> List<Spot> {
   found
 }
 
-fn clearance(place: Vector, edges: [Edge], weights: [design.Weight]) -> F64 {
+pub fn clearance(place: Vector, edges: [Edge], weights: [design.Weight]) -> F64 {
   var nearest = F64.infinity()
   for edge in edges { nearest = min(nearest, distance_to(edge, place)) }
   for weight in weights {

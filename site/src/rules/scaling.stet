@@ -1,8 +1,11 @@
 // Makes a scale copy of a piece at another height.
 import ./curve { Knot }
 import ./design { Design, Weight }
-import ./plane { Point }
+import ./plane { Edge, Point }
+import ./room
 import ./sculpture { Flaw, Sculpture }
+import ./steel { Steel }
+import ./vector { Vector }
 
 pub const least_height = 300
 pub const most_height = 2600
@@ -100,11 +103,73 @@ pub fn resized(piece: Sculpture, height: Height) -> Sculpture fails Misfit {
     return Sculpture(drawn) catch flaw {
       // A copy that fills the plate may be over its edge only by how it was rounded.
       if flaw == :off_plate { continue }
-      fail Misfit.unsound(flaw)
+      if not is_from_rounding(flaw, piece.design, height) { fail Misfit.unsound(flaw) }
+      Sculpture(eased(drawn, piece.design, frame, height)) catch _ { fail Misfit.unsound(flaw) }
     }
   }
 
   fail Misfit.unsound(:off_plate)
+}
+
+// Growing makes no wall thinner, so one that comes out too thin is down to rounding.
+pub fn is_from_rounding(flaw: Flaw, drawn: Design, height: Height) -> Bool {
+  height > height_of(drawn) and flaw is :weight_shows | :hole_breaks_out
+}
+
+// Rounds a copy's holes and weights afresh, each away from whatever is nearest to it. They're all
+// judged against the copy as it was, so that a piece that's the same on both sides stays so.
+fn eased(made: Design, drawn: Design, frame: Frame, height: Height) -> Design {
+  proved require is_copy(made, drawn, frame, height)
+  claim is_copy(result, drawn, frame, height)
+
+  cut = Steel.from(made)
+  rings = cut.holes + [cut.outline]
+  holes = List.filled_by(drawn.holes.size, i => {
+    edges = all_but(rings, i).flat_map(ring => ring)
+    drawn.holes[i].map(knot => Knot {
+      ..knot,
+      at: roomiest_point(knot.at, frame, height, edges, made.weights),
+    })
+  })
+
+  edges = rings.flat_map(ring => ring)
+  weights = List.filled_by(drawn.weights.size, i => Weight {
+    ..made.weights[i],
+    at: roomiest_point(drawn.weights[i].at, frame, height, edges, all_but(made.weights, i)),
+  })
+
+  Design { ..made, holes, weights }
+}
+
+fn all_but<T: Copy>(items: [T], index: Int) -> List<T> { items[..index] + items[index + 1..] }
+
+// Of the ways to round a point's copy, this is the one that's farthest from these edges and
+// weights.
+fn roomiest_point(
+  point: Point,
+  frame: Frame,
+  height: Height,
+  edges: [Edge],
+  weights: [Weight],
+) -> Point {
+  claim is_point_copy(result, point, frame, height)
+
+  plain = scaled_point(point, frame, height, Bias {})
+
+  // A tie goes the same way on each side of the middle.
+  outward = if plain.x < 0 { -1 } else { 1 }
+  [0, outward, -outward]
+      .flat_map(x => [0, 1, -1].map(y => Point { x: plain.x + x, y: plain.y + y }))
+      .filter(made => is_under_a_millimeter_out(made, point, frame, height))
+      .max_by(made => finely(room.clearance(Vector.from(made), edges, weights)))
+    else plain
+}
+
+// A whole millimeter would let a point on the middle go to one side.
+fn is_under_a_millimeter_out(made: Point, point: Point, frame: Frame, height: Height) -> Bool {
+  x = i128(made.x * frame.height - (point.x * nanometers - frame.x) * height)
+  y = i128(made.y * frame.height - (point.y * nanometers - frame.y) * height)
+  x * x + y * y < i128(frame.height) * frame.height
 }
 
 fn scaled(drawn: Design, frame: Frame, height: Height, bias: Bias) -> Design {

@@ -50,6 +50,25 @@ test "a piece that's the same on both sides stays so, wherever it's drawn" {
     == box(-452, -750, 452, 750)
 }
 
+test "it also stays so when its holes and weights have to be rounded away from their walls" {
+  drawn = Design {
+    outline: box(-500, -1000, 500, 1000),
+    holes: [box(-480, 500, -10, 700), box(10, 500, 480, 700)],
+    weights: [weight_at(-330, 0, 150), weight_at(330, 0, 150), weight_at(0, -877, 103)],
+  }
+
+  for height in 2001..=2100 {
+    made = at_height(drawn, height)
+    behind = mirrored(made)
+    expect behind.weights.all(weight => made.weights.has(weight))
+    expect behind.holes[0].all(knot => made.holes[1].has(knot))
+  }
+
+  // The last belongs at -881.8, but the base is at -1,005, so -882 would leave a wall of 19 mm.
+  expect at_height(drawn, 2011).weights
+    == [weight_at(-331, 0, 151), weight_at(331, 0, 151), weight_at(0, -881, 104)]
+}
+
 test "a piece may fill the plate, and no more" {
   tern = Preset.tern.design()
   expect at_height(tern, 2250).outline.map(knot => knot.at.x).max() == 1500

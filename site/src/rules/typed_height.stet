@@ -2,12 +2,15 @@
 import ./scaling { Height, Misfit }
 import ./sculpture { Sculpture }
 
-pub type Refusal = not_a_height | misfit(Height, Misfit)
+pub type Refusal = not_a_height | misfit(Height, Misfit) | rounding(Height, nearest: Int)
 
 pub fn Refusal.reason(self) -> Text {
   match self {
     :not_a_height => "The height has to be a whole number from 300 to 2,600 mm."
     :misfit(height, misfit) => "It can’t be {height.with_commas()} mm tall. {explain(misfit)}"
+    :rounding(height, nearest) => "It can’t be {height.with_commas()} mm tall."
+      + " A wall would be under 20 mm, only because of rounding."
+      + " The nearest height that works is {nearest.with_commas()} mm."
   }
 }
 
@@ -30,10 +33,54 @@ pub fn apply(piece: Sculpture, typed: Str) -> Sculpture fails Refusal {
       and scaling.is_resized(result.design, piece.design, number)
   }
 
+  claim succeeds == (whole_number(typed) is some(number) and is_taken(piece, number))
+
+  // A piece that's growing is never just told that a wall is too thin.
+  claim if fails :misfit(height, :unsound(flaw)) and height > scaling.height_of(piece.design) {
+    flaw is not :weight_shows | :hole_breaks_out
+  }
+
+  claim if fails :rounding(height, nearest) {
+    whole_number(typed) == height and is_nearest_taken(piece, height, nearest)
+  }
+
   number = whole_number(typed) else fail Refusal.not_a_height
   if number == scaling.height_of(piece.design) { return piece }
   height = Height.of(number) else fail Refusal.not_a_height
-  scaling.resized(piece, height) catch misfit { fail Refusal.misfit(height, misfit) }
+  scaling.resized(piece, height) catch misfit {
+    if misfit is :unsound(flaw) and scaling.is_from_rounding(flaw, piece.design, height) {
+      fail Refusal.rounding(height, nearest_taken(piece, height))
+    }
+
+    fail Refusal.misfit(height, misfit)
+  }
+}
+
+fn is_taken(piece: Sculpture, number: Int) -> Bool {
+  if number == scaling.height_of(piece.design) { return true }
+  _ = scaling.resized(piece, Height.of(number) else return false) catch _ { return false }
+  true
+}
+
+// No other height that's taken is nearer, or as near and taller.
+spec fn is_nearest_taken(piece: Sculpture, height: Int, nearest: Int) -> Bool {
+  gap = (nearest - height).abs()
+  is_taken(piece, nearest) and every other in height - gap + 1..=height + gap {
+    other == nearest or not is_taken(piece, other)
+  }
+}
+
+// The piece's own height is taken, so the search ends there at the latest.
+fn nearest_taken(piece: Sculpture, refused: Height) -> Int {
+  proved require not is_taken(piece, refused)
+  claim is_nearest_taken(piece, refused, result)
+
+  var gap = 1
+  loop {
+    if is_taken(piece, refused + gap) { return refused + gap }
+    if is_taken(piece, refused - gap) { return refused - gap }
+    gap += 1
+  }
 }
 
 // A comma counts only where the page would write one, since "150,5" may mean 150.5.

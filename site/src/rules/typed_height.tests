@@ -105,7 +105,12 @@ fn check_growth(drawn: Design, tallest: Int) -> Int {
 
 test "each greater height of the ballasted tern is taken, or else the nearest that would be is named" {
   set_time_limit(120s)
-  _ = check_growth(ballasted_tern(), 2250)
+  heights = List.filled_by(300, i => 1951 + i)
+  refused = heights.count(height => reason_for(ballasted_tern(), "{height}") is not none)
+  expect check_growth(ballasted_tern(), 2250) == refused
+
+  // Plain rounding would refuse 22 of them.
+  expect refused == 8
 }
 
 test "so it is with any piece whose holes and weights are right against their walls" {

@@ -71,6 +71,23 @@ test "leaving the field enters the height, whether by Tab or by a press on the b
   expect saved_design(tab) == low_slab() and tab.is_disabled("Undo")
 }
 
+test "a tern with its suggested ballast grows to 2,000, and is told which height is nearest to 1,998" {
+  tab = open_with(Preset.tern.design())
+  tab.click("With lead")
+  tab.type("Wanted lean", "15")
+  tab.click("Add the ballast")
+  ballasted = saved_design(tab)
+  expect ballasted.weights[1..] == [weight_at(620, -121, 313), weight_at(1003, 511, 30)]
+  enter(tab, "2000")
+  expect tab.value("Height") == "2,000" and text_of(tab, "#refusal") == ""
+  tab.click("Undo")
+  expect saved_design(tab) == ballasted
+  enter(tab, "1998")
+  expect text_of(tab, "#refusal")
+    == "It can’t be 1,998 mm tall. A wall would be under 20 mm, only because of rounding."
+      + " The nearest height that works is 1,999 mm."
+}
+
 test "a smaller moon is green, and a still smaller one could be pushed over" {
   tab = open_with(Preset.moon.design())
   expect tab.value("Height") == "1,890"
