@@ -71,6 +71,39 @@ test "leaving the field enters the height, whether by Tab or by a press on the b
   expect saved_design(tab) == low_slab() and tab.is_disabled("Undo")
 }
 
+fn grown_tern() -> Design { scaling.resized(Preset.tern.piece(), 2200).design }
+
+test "a click on a + enters the height, and adds no point" {
+  tab = open_with(Preset.tern.design())
+  for typed in ["2400", "2200"] {
+    tab.type("Height", typed)
+    press_on(tab, 340, -891)
+    tab.pointer_up()
+    if typed == "2400" {
+      expect saved_design(tab) == Preset.tern.design() and tab.is_disabled("Undo")
+      expect text_of(tab, "#refusal").contains("3.2 m wide")
+    }
+  }
+
+  expect tab.value("Height") == "2,200" and saved_design(tab).outline.size == 16
+  tab.click("Undo")
+  expect saved_design(tab) == Preset.tern.design() and tab.is_disabled("Undo")
+}
+
+test "a finger that drags a point enters the height, and moves nothing until its next drag" {
+  tab = open_with(Preset.tern.design())
+  tab.type("Height", "2200")
+  tab.finger_down(css("#board"), 690.0, -790.0)
+  tab.finger_move(css("#board"), 690.0, -900.0)
+  tab.finger_up()
+  expect saved_design(tab) == grown_tern()
+  head = grown_tern().outline[6].at
+  tab.finger_down(css("#board"), F64(head.x), F64(-head.y))
+  tab.finger_move(css("#board"), F64(head.x), -1000.0)
+  tab.finger_up()
+  expect saved_design(tab).outline[6].at.y == 1000
+}
+
 test "a tern with its suggested ballast grows to 2,000, and is told which height is nearest to 1,998" {
   tab = open_with(Preset.tern.design())
   tab.click("With lead")
