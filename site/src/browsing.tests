@@ -45,6 +45,11 @@ pub fn in_window(tab: BrowserTab, x: Int, y: Int) -> Vector {
     + Vector { x: F64(x + 1580), y: F64(1380 - y) } * board.width / 3160.0
 }
 
+pub fn middle_of(tab: BrowserTab, target: Str) -> Vector {
+  box = tab.bounding_box(target)
+  Vector { x: box.x + box.width / 2.0, y: box.y + box.height / 2.0 }
+}
+
 // A finger or a mouse. It goes to places in the window, so it doesn't follow a board that moves.
 pub type Hand = finger | mouse
 

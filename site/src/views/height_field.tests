@@ -1,10 +1,13 @@
 import json
 import test_tabs { BrowserTab, becomes_true, css }
-import ../browsing { drop_on, open_with, point_to, press_on, saved_design, text_of }
+import ../browsing {
+  Hand, drop_on, in_window, middle_of, open_with, point_to, press_on, saved_design, text_of,
+}
 import ../rules/design { Design }
 import ../rules/presets { Preset }
 import ../rules/samples { box, post, weight_at }
 import ../rules/siting { Site }
+import ../rules/vector { Vector }
 
 with test_tabs
 
@@ -102,6 +105,72 @@ test "a finger that drags a point enters the height, and moves nothing until its
   tab.finger_move(css("#board"), F64(head.x), -1000.0)
   tab.finger_up()
   expect saved_design(tab).outline[6].at.y == 1000
+}
+
+// Goes back to the start, and gives each design that was undone, the earliest last.
+fn undo_all(tab: BrowserTab) -> List<Design> {
+  var undone = List<Design>()
+  while tab.is_enabled("Undo") {
+    undone.push(saved_design(tab))
+    tab.click("Undo")
+  }
+
+  undone
+}
+
+fn pull(tab: BrowserTab, hand: Hand, from: Vector, pixels: F64) {
+  hand.press(tab, from)
+  if pixels > 0.0 { hand.move(tab, from + Vector { x: pixels }) }
+  hand.lift(tab)
+}
+
+test "wherever the board is pressed or pulled, a typed height is taken or refused, and that's all" {
+  set_time_limit(120s)
+  (hand, typed) = (each(Hand.all), each("2200", "2400"))
+  tab = open_with(Preset.tern.design())
+
+  // These are a +, a point, the weight, a hole and bare paper.
+  for (x, y) in [(340, -891), (690, 790), (-250, -660), (-150, 150), (-1400, -1200)] {
+    tab.type("Height", typed)
+    pull(tab, hand, in_window(tab, x, y), 20.0)
+    expect text_of(tab, "#refusal").contains("3.2 m wide") == (typed == "2400")
+    expect undo_all(tab) == if typed == "2200" { [grown_tern()] } else { [] }
+    tab.press("escape")
+  }
+}
+
+test "whatever else is used next, a typed height is taken first, or its refusal is left to be read" {
+  set_time_limit(120s)
+  (hand, typed) = (each(Hand.all), each("2200", "2400"))
+  tab = open_with(Preset.tern.design())
+  tapped: List<Text> = ["Cut a hole", "Smaller", "Moon", "Nudge left", css("h1")]
+  pulled: List<Text> = [css("#park"), "Roll the sculpture", "Strongest gust"]
+  for target in tapped + pulled {
+    tab.focus("Weight 1")
+    tab.type("Height", typed)
+    pull(tab, hand, middle_of(tab, target), if pulled.has(target) { 30.0 } else { 0.0 })
+    expect text_of(tab, "#refusal").contains("3.2 m wide") == (typed == "2400")
+    expect (undo_all(tab).last() == grown_tern()) == (typed == "2200")
+    tab.press("escape")
+  }
+}
+
+test "if the button that leaves the field is refused too, both reasons are given" {
+  tab = open_with(Design { outline: box(0, 0, 70, 1000) })
+  tab.type("Height", "tall")
+  for reasons in ["The height has to be a whole number from 300 to 2,600 mm. ", ""] {
+    tab.click("Cut a hole")
+    expect text_of(tab, "#refusal") == "{reasons}There’s no room for a hole."
+  }
+}
+
+test "the figure that's shown, typed again and left, doesn't cost her the next drag" {
+  tab = open_with(post(400))
+  tab.type("Height", "2,000")
+  tab.press("tab")
+  press_on(tab, 150, 1000)
+  drop_on(tab, 150, 1100)
+  expect tab.value("Height") == "2,100"
 }
 
 test "a tern with its suggested ballast grows to 2,000, and is told which height is nearest to 1,998" {
