@@ -38,6 +38,8 @@ every way that it can rest and what would tip it. It's written in Stet, whose pa
 from 300 to 2,600, with or without its comma, resizes the piece on Enter or on leaving the field.
 Escape puts the old figure back.
 
+- A tap or a drag anywhere else leaves the field, but a swipe that scrolls doesn't. A press on the board
+  that enters a new height adds and moves nothing. Typing gives way to a piece that another tab saves.
 - The outline, holes and weights are scaled alike, to whole millimeters, and centered on the plate.
   The thickness, the metals, the kinds of point and the site stay. It's one step for Undo.
 - Where plain rounding would miss the height, as at an odd one, an outline's point may be rounded the
@@ -45,7 +47,8 @@ Escape puts the old figure back.
 - Typing the height that's shown changes nothing, even if that's under 300.
 - Anything else that's typed is refused with the reason, and so is a size that's wider than the plate.
   A comma counts only after the thousands, so "150,5" is refused. The reason stays on the board until
-  the piece changes, another height is entered or Escape is pressed.
+  the piece changes, another height is entered or Escape is pressed. It outlasts the click that left the
+  field, even if that changes the piece, and if that click is refused too, both reasons are given.
 - In the field, Ctrl+Z undoes typing until that's entered, and then undoes changes to the piece.
 - **A size is also refused if the copy wouldn't be sound:** if a wall would be under 20 mm, two
   points under 40 mm apart, or a weight under 40 or over 1,000 mm across. Nothing is moved or

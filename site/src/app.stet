@@ -16,7 +16,16 @@ import ./views/summary { Summary }
 import ./views/workbench { Workbench }
 
 view Page() {
-  <main on.keydown={commands.press_anywhere(event)}>
+  <main
+    on.keydown={
+      studio.move_on()
+      commands.press_anywhere(event)
+    }
+    on.keyup={studio.move_on()}
+    on.pointerdown={studio.move_on()}
+    // Unlike a mouse, these can work a control and leave the focus in Height.
+    on.pointerup={if event.touch or event.pen { studio.enter_height() }}
+  >
     <header class="masthead">
       <hgroup>
         <h1>"Rocking Sculpture Balance"</h1>

@@ -8,6 +8,7 @@ import ../rules/editing { Part }
 import ../rules/picking { Target }
 import ../rules/presets { Preset }
 import ../rules/rolling
+import ../rules/scaling
 import ../rules/sculpture { Sculpture }
 import ../rules/typed_height
 import ../rules/vector { Vector }
@@ -39,12 +40,19 @@ pub var selection: Part? = none
 pub var refusal: Refusal? = none
 var drag: Drag? = none
 
+// What has been typed in Height, and not yet entered.
+pub var height_draft: Text? = none
+
+// The click that leaves the field goes on to its button, which mustn't wipe the height's refusal.
+var is_height_just_refused = false
+
 // A step has the kept design too, or undoing a swap would leave one of the two nowhere.
 var history = History<Desk>.new(max_steps: 200)
 
 pub live piece = @desk.piece
 pub live kept = @desk.kept
 pub live roll = rolling.roll(@piece, site: grounds.site)
+pub live height_shown = scaling.height_of(@piece.design).with_commas()
 pub live is_dragging = @drag is not none
 pub live is_saved_unreadable = @saved.is_unreadable
 pub live can_undo = @history.can_undo()
@@ -78,6 +86,8 @@ fn save() {
 // Another tab has saved, and Undo mustn't erase its work.
 fn adopt_saved() {
   select(none)
+  @height_draft = none
+  @is_height_just_refused = false
   @history.clear()
   @desk = saved_desk()
 }
@@ -108,17 +118,31 @@ pub fn change(wanted: Design, selected: Part?) {
   record(before)
 }
 
-pub fn set_height(typed: Str) {
+pub fn type_height(typed: Text?) { @height_draft = typed }
+
+pub fn enter_height() {
+  typed = @height_draft.take() else return
   dismiss_refusal()
   resized = typed_height.apply(@piece, typed) catch refused {
     @refusal = Refusal { message: refused.reason(), lingers: true }
+    @is_height_just_refused = true
     return
   }
 
   change(resized.design, @selection)
 }
 
-pub fn refuse(message: Str) { @refusal = Refusal { message } }
+// Whatever comes next is no longer part of the click that left the field.
+pub fn move_on() { @is_height_just_refused = false }
+
+pub fn refuse(message: Str) {
+  @refusal = if @is_height_just_refused and @refusal is some(first) {
+    Refusal { ..first, message: "{first.message} {message}" }
+  } else {
+    Refusal { message }
+  }
+}
+
 pub fn dismiss_refusal() { @refusal = none }
 
 fn let_refusal_pass() {
@@ -128,7 +152,7 @@ fn let_refusal_pass() {
 task end_lingering {
   restart on @piece
 
-  if @refusal?.lingers == true { dismiss_refusal() }
+  if @refusal?.lingers == true and not @is_height_just_refused { dismiss_refusal() }
 }
 
 fn record(before: Desk) {

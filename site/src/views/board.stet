@@ -26,6 +26,12 @@ pub view Board() {
 
   fn press(event: PointerEvent) {
     if event.button != 0 or (studio.is_dragging and event.id != @pointer) { return }
+
+    // A new height moves everything, so the press that enters it takes hold of nothing.
+    is_new_height = studio.height_draft is some(typed) and typed != studio.height_shown
+    studio.enter_height()
+    if is_new_height { return studio.select(none) }
+
     @pointer = event.id
     pixels = if event.touch { 24.0 } else { 14.0 }
     place = place_of(event)

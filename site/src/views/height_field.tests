@@ -6,6 +6,7 @@ import ../browsing {
 import ../rules/design { Design }
 import ../rules/presets { Preset }
 import ../rules/samples { box, post, weight_at }
+import ../rules/scaling
 import ../rules/siting { Site }
 import ../rules/vector { Vector }
 
@@ -164,10 +165,10 @@ test "if the button that leaves the field is refused too, both reasons are given
   }
 }
 
-test "the figure that's shown, typed again and left, doesn't cost her the next drag" {
+test "the figure that's shown, typed again, doesn't cost her the next drag" {
   tab = open_with(post(400))
   tab.type("Height", "2,000")
-  tab.press("tab")
+  tab.press(each("tab", "enter"))
   press_on(tab, 150, 1000)
   drop_on(tab, 150, 1100)
   expect tab.value("Height") == "2,100"
