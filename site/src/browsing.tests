@@ -50,6 +50,12 @@ pub fn middle_of(tab: BrowserTab, target: Str) -> Vector {
   Vector { x: box.x + box.width / 2.0, y: box.y + box.height / 2.0 }
 }
 
+// Scrolls the page until the target's middle is this many pixels down the window, or as near as it goes.
+pub fn scroll_to(tab: BrowserTab, target: Str, y: Int) {
+  tab.hover(target)
+  tab.scroll_by(target, 0.0, (middle_of(tab, target).y - F64(y)).round())
+}
+
 // A finger or a mouse. It goes to places in the window, so it doesn't follow a board that moves.
 pub type Hand = finger | mouse
 

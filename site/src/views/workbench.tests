@@ -1,6 +1,9 @@
 import test_tabs { BrowserTab, css }
-import ../browsing { drop_on, open_with, point_to, press_on, saved_design, text_of }
+import ../browsing {
+  Hand, drop_on, middle_of, open_with, point_to, press_on, saved_design, scroll_to, text_of,
+}
 import ../rules/design { Design }
+import ../rules/presets { Preset }
 import ../rules/samples { box, corner, slab, smooth, weight_at }
 
 with test_tabs
@@ -138,4 +141,31 @@ test "whatever a click on a part and then on a tool does, the keys do too" {
 
   tab.click(tool)
   expect saved_design(tab) == by_keys
+}
+
+fn use(tab: BrowserTab, hand: Hand, control: Str) {
+  hand.press(tab, middle_of(tab, control))
+  hand.lift(tab)
+}
+
+fn expect_reason_in_sight(tab: BrowserTab, window: (Int, Int), control: Str) {
+  reason = tab.bounding_box(css("#refusal"))
+  expect 0.0 <= reason.x and reason.x + reason.width <= F64(window.0)
+  expect 0.0 <= reason.y and reason.y + reason.height <= F64(window.1)
+  expect not reason.overlaps(tab.bounding_box(control))
+}
+
+test "in a short window, the reason that a weight can't be larger is in sight" {
+  (hand, window): (Hand, (Int, Int)) = each((:finger, (844, 390)), (:mouse, (900, 700)))
+  tab = open_with(Preset.tern.design())
+  tab.resize(window.0, window.1)
+  scroll_to(tab, css("#part-tools"), window.1 - 40)
+  use(tab, hand, "Weight 1")
+  for _ in 0..2 { use(tab, hand, "Larger") }
+  larger = tab.bounding_box("Larger")
+  use(tab, hand, "Larger")
+  expect text_of(tab, "#selected").ends_with("412 mm across")
+  expect text_of(tab, "#refusal") == "A weight needs 20 mm of steel all round it."
+  expect_reason_in_sight(tab, window, "Larger")
+  expect tab.bounding_box("Larger") == larger
 }
