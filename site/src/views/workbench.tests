@@ -1,10 +1,11 @@
-import test_tabs { BrowserTab, css }
+import test_tabs { BrowserTab, css, wait }
 import ../browsing {
   Hand, drop_on, middle_of, open_with, point_to, press_on, saved_design, scroll_to, text_of,
 }
 import ../rules/design { Design }
 import ../rules/presets { Preset }
 import ../rules/samples { box, corner, slab, smooth, weight_at }
+import ../rules/vector { Vector }
 
 with test_tabs
 
@@ -168,4 +169,88 @@ test "in a short window, the reason that a weight can't be larger is in sight" {
   expect text_of(tab, "#refusal") == "A weight needs 20 mm of steel all round it."
   expect_reason_in_sight(tab, window, "Larger")
   expect tab.bounding_box("Larger") == larger
+}
+
+// Nothing more fits in this post, whose weight is just where a reason is usually drawn.
+fn full_post() -> Design {
+  Design { outline: box(-40, -1300, 40, 1300), weights: [weight_at(0, 1200, 20)] }
+}
+
+type Attempt = click | arrow | drag | height | file
+
+fn Attempt.make(self, tab: BrowserTab, control: Str) {
+  match self {
+    :click => use(tab, :mouse, control)
+    :arrow => tab.press_in(control, "right")
+    :drag => {
+      Hand.mouse.press(tab, middle_of(tab, control))
+      Hand.mouse.move(tab, middle_of(tab, control) + Vector { x: 30.0 })
+    }
+    :height => {
+      tab.type(control, "tall")
+      tab.press("enter")
+    }
+    :file => {
+      tab.add_file("empty.json", "application/json", [])
+      tab.type("Open design", "empty.json")
+    }
+  }
+}
+
+test "any reason is in the window and clear of its control, wherever that is, and nothing moves" {
+  set_time_limit(120s)
+  window: (Int, Int) = each((844, 390), (360, 640), (1280, 500))
+  tab = open_with(full_post())
+  tab.resize(window.0, window.1)
+  attempts: List<(Attempt, Text)> = [
+    (:click, "Larger"),
+    (:click, "Cut a hole"),
+    (:arrow, "Weight 1"),
+    (:drag, "Weight 1"),
+    (:height, "Height"),
+    (:file, css("button", text: "Open design")),
+  ]
+
+  for (attempt, control) in attempts {
+    tab.focus("Weight 1")
+
+    // Each refusal is made again while its reason is still up, but has been scrolled away.
+    for y in [20, window.1 - 20] {
+      scroll_to(tab, control, y)
+      before = tab.bounding_box(control)
+      attempt.make(tab, control)
+      expect_reason_in_sight(tab, window, control)
+      expect (tab.bounding_box(control).y - before.y).abs() < 1.0
+      if attempt == :drag { tab.pointer_up() }
+    }
+
+    tab.press("escape")
+  }
+}
+
+test "a height's reason is in sight wherever she has gone from the field" {
+  tab = open_with(Preset.tern.design())
+  tab.resize(844, 390)
+  next: Text = each("Weight 1", "With lead", "Nudge left")
+  tab.type("Height", "2400")
+
+  // With nothing to undo, Tab goes to the weight, and the page scrolls to show it.
+  if next == "Weight 1" {
+    tab.press("tab")
+  } else {
+    scroll_to(tab, next, 20)
+    use(tab, :mouse, next)
+  }
+
+  wait(200ms)
+  expect_reason_in_sight(tab, (844, 390), next)
+}
+
+test "where the top of the board is in sight, that's where a reason goes" {
+  tab = open_with(Design { outline: box(0, 0, 70, 1000) })
+  tab.click("Cut a hole")
+  expect (tab.bounding_box(css("#refusal")).y - tab.bounding_box(css("#board")).y).is_near(
+    12.0,
+    1.0,
+  )
 }
