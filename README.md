@@ -16,6 +16,9 @@ every way that it can rest and what would tip it. It's written in Stet, whose pa
   that grows lies over the top of the park, and the page makes room for it when the drag ends.
 - **With keys,** Tab selects each part, the arrows move it, and Delete removes it. Enter goes to its
   tools, where Add a point does what a + does.
+- **A refused change** gives its reason at the top of the board. If that's out of sight, or would cover
+  the control that was used, the reason appears at the nearest clear place in the window. It scrolls
+  with the page from there.
 - **It's saved** in the browser. If what's saved can't be opened, the page says so, and at the next
   save keeps that text under the key `design.unread`. A browser that's killed can lose the last
   minute.
@@ -180,8 +183,14 @@ holds only designs that were accepted as above.
 **The park stops a runaway within two turns.** It's proved that a piece is stopped once it's two turns
 downhill from the top of its run, and never on level ground. Keeping track of that top is only tested.
 
+**A refusal's reason appears in the window, clear of the controls.** It's proved that the place that's
+chosen is within the window's height if the reason fits there, and covers no control if any place would
+do. Measuring the page, and finding the controls that may have been used, are only tested.
+
 These are only tested:
 
+- The board keeps still under a drag, and the part stays under the pointer unless its move is refused.
+- A typed height is taken or refused, however the field is left.
 - The time of a sway. A base that's flatter than a circle of about 10 m radius is said not to sway.
 - The motion never gains energy, and is the same to the left as to the right. One nudge can't tip a
   resting piece, on any slope.
@@ -232,4 +241,6 @@ rules/plain.tests has the slow geometry that they're judged by. Keep that apart 
 It uses Stet's look, icons, data table, undo, shortcuts, tooltips and the file button of uploads. It
 leaves out the rest of uploads, since nothing is sent; extra/zoomable, whose drags and arrow keys
 would compete with the board's; and extra/panes, since the pictures have fixed proportions and the
-page scrolls as a whole.
+page scrolls as a whole. A refusal's reason isn't a toast, whose corner may hold the control that was
+used, or a widgets/floating panel, which keeps clear of only one thing and stays in the window, so that
+a lasting reason would follow her down the page.

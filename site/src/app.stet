@@ -19,10 +19,14 @@ view Page() {
   <main
     on.keydown={
       studio.move_on()
+      layout.forget_press()
       commands.press_anywhere(event)
     }
     on.keyup={studio.move_on()}
-    on.pointerdown={studio.move_on()}
+    on.pointerdown={
+      studio.move_on()
+      layout.note_press(event)
+    }
     // Unlike a mouse, these can work a control and leave the focus in Height.
     on.pointerup={if event.touch or event.pen { studio.enter_height() }}
   >

@@ -40,6 +40,9 @@ pub var selection: Part? = none
 pub var refusal: Refusal? = none
 var drag: Drag? = none
 
+// This tells a refusal from the same one made again.
+pub var refusal_count = 0
+
 // What has been typed in Height, and not yet entered.
 pub var height_draft: Text? = none
 
@@ -124,7 +127,7 @@ pub fn enter_height() {
   typed = @height_draft.take() else return
   dismiss_refusal()
   resized = typed_height.apply(@piece, typed) catch refused {
-    @refusal = Refusal { message: refused.reason(), lingers: true }
+    show(Refusal { message: refused.reason(), lingers: true })
     @is_height_just_refused = true
     return
   }
@@ -136,11 +139,16 @@ pub fn enter_height() {
 pub fn move_on() { @is_height_just_refused = false }
 
 pub fn refuse(message: Str) {
-  @refusal = if @is_height_just_refused and @refusal is some(first) {
-    Refusal { ..first, message: "{first.message} {message}" }
+  if @is_height_just_refused and @refusal is some(first) {
+    show(Refusal { ..first, message: "{first.message} {message}" })
   } else {
-    Refusal { message }
+    show(Refusal { message })
   }
+}
+
+fn show(take reason: Refusal) {
+  @refusal = reason
+  @refusal_count += 1
 }
 
 pub fn dismiss_refusal() { @refusal = none }
@@ -192,7 +200,7 @@ pub fn drag_to(place: Vector) {
   wanted = editing.moved(held.base, held.part, place - held.from)
   @refusal = none
   @desk.piece = Sculpture(wanted) catch flaw {
-    @refusal = Refusal { message: flaw.message, wanted }
+    show(Refusal { message: flaw.message, wanted })
     return
   }
 }

@@ -1,17 +1,6 @@
+/* A reason may have to be drawn outside the panel. */
+.panel { overflow: visible }
 .sheet { position: relative }
-
-#refusal {
-  position: absolute;
-  inset: 0.75rem 0.75rem auto;
-  width: fit-content;
-  margin: 0 auto;
-  padding: 0.3rem 0.9rem;
-  border-radius: 1rem;
-  background: #ffe3e7;
-  color: #8a1228;
-  font-weight: 600;
-  pointer-events: none;
-}
 
 .tools { display: flex; flex-wrap: wrap; align-items: center; gap: 0.4rem; width: 100% }
 .pair { display: flex; align-items: center }

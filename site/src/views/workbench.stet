@@ -1,17 +1,17 @@
 // The drawing board, with the tools above and below it.
 import icons { Icon }
 import ../rules/design { Design, Thickness, stock_thicknesses }
-import ../rules/figures { unbroken }
 import ../state/commands
 import ../state/studio
 import ./board { Board }
 import ./file_tools { FileTools }
 import ./height_field { HeightField }
 import ./inspector { Inspector }
+import ./reason { Reason }
 
 pub view Workbench() {
   <section class="panel" aria-labelledby="board-title">
-    <header>
+    <header id="board-tools">
       <h2 id="board-title">"Drawing board"</h2>
       <FileTools/>
       <div class="tools">
@@ -45,9 +45,7 @@ pub view Workbench() {
     </header>
     <div class="sheet" on.keydown={commands.press_on_board(event)}>
       <Board/>
-      if studio.refusal is some(refusal) {
-        <p id="refusal" role="alert">{unbroken(refusal.message)}</p>
-      }
+      if studio.refusal is some(refusal) { <Reason message={refusal.message}/> }
     </div>
     <div
       id="part-tools"

@@ -162,9 +162,8 @@ test "in a short window, the reason that a weight can't be larger is in sight" {
   tab.resize(window.0, window.1)
   scroll_to(tab, css("#part-tools"), window.1 - 40)
   use(tab, hand, "Weight 1")
-  for _ in 0..2 { use(tab, hand, "Larger") }
   larger = tab.bounding_box("Larger")
-  use(tab, hand, "Larger")
+  for _ in 0..3 { use(tab, hand, "Larger") }
   expect text_of(tab, "#selected").ends_with("412 mm across")
   expect text_of(tab, "#refusal") == "A weight needs 20 mm of steel all round it."
   expect_reason_in_sight(tab, window, "Larger")
@@ -244,6 +243,13 @@ test "a height's reason is in sight wherever she has gone from the field" {
 
   wait(200ms)
   expect_reason_in_sight(tab, (844, 390), next)
+}
+
+test "the reason that a + adds no point is clear of that +" {
+  tab = open_with(Design { outline: box(-35, -1250, 35, 1250) })
+  press_on(tab, 0, 1250)
+  expect text_of(tab, "#refusal") == "Those two points would be too close together."
+  expect not tab.bounding_box(css("#refusal")).overlaps(tab.bounding_boxes(css(".bud"))[2])
 }
 
 test "where the top of the board is in sight, that's where a reason goes" {
