@@ -265,6 +265,21 @@ test "a resized moon is kept as her last design" {
   expect tab.value("Height") == "1,200" and saved_design(tab) == smaller
 }
 
+test "resizing leaves her last design alone, the first time and the next" {
+  tab = open_with(Preset.tern.design())
+  tab.click("Cut a hole")
+  hers = saved_design(tab)
+  tab.click("Moon")
+  for typed in ["1,500", "1,600"] {
+    enter(tab, typed)
+    tab.reload()
+    expect tab.value("Height") == typed
+  }
+
+  tab.click("My last design")
+  expect saved_design(tab) == hers and hers.holes.size == 3
+}
+
 test "the suggested ballast and the tabletop model are those of the resized piece" {
   tab = open_with(Preset.moon.design())
   tab.click("Suggest ballast")
