@@ -105,7 +105,8 @@ The rules below share these gaps, which are only tested:
 - **The page itself:** that its controls go by these rules and pass on the site and the wanted lean,
   that it words and draws their answers rightly, and that the browser keeps what's saved.
 
-The proofs are about calls that return, and don't rule out a panic. REVIEWS.md lists known bugs.
+The proofs are about calls that return, and don't rule out a panic. Known faults are listed
+under "Its limits".
 
 **A pose is stable only if a small roll either way raises the center of mass.** This is proved, on any
 slope. A level stretch or a ledge never counts. The roll is measured every 0.1°, so a small roll is
@@ -208,15 +209,26 @@ These are only tested:
   may miss some ballast, or some that's steadier.
 - **The hold on the face uses the whole weight,** even on a slope along, where it's up to 0.4% less.
 - **A wanted lean is in whole degrees,** so a flat base can't be given one on a slope such as 0.5°.
-- **A resized curve can miss the typed height,** since its points have to stay within 1 mm of a true
-  copy's. About 1 random piece in 300 is 1 mm out, and one whose long curve is steered by two points
-  45 mm apart was up to 5 mm out. The field shows the real height. Each resize rounds afresh, so use
-  Undo, and not the old height, to get a piece back exactly.
+- **A resized curve can miss the typed height, even past 2,600,** since its points have to stay within
+  1 mm of a true copy's. About 1 random piece in 300 is 1 mm out, and one whose long curve is steered by
+  two points 45 mm apart was up to 5 mm out. The field shows the real height. Each resize rounds afresh,
+  so use Undo, and not the old height, to get a piece back exactly.
+- **Suggested ballast may stop a piece from shrinking,** since it can lie right against a 20 mm wall.
+- **Resizing, or adding a point, may move the lean.** One new point leans the Seed by 15.7°.
+- **An opened file counts as a design of your own,** so it can replace "My last design".
+- **Undo goes back 200 steps.**
 - **Any dip is a pose.** A 2 m circle through four points is a hair out of round, so it has eight,
   each under 0.3 mm deep.
 - **A neck may be any width,** and under 4 mm the exported curve may cross itself.
 - **The wall may be 18 mm on the true curve,** since its 20 mm are kept against a polygon. On each
   face, a pocket's cover is only 5% of the plate's thickness.
+
+These are known faults, left for now:
+
+- Entering the very figure that Height shows leaves Ctrl+Z dead in the field, and an old refusal up.
+- A tap on a small hole may select one of its points.
+- A swipe on the board doesn't scroll the page.
+- "There's no room for a hole" may be said where a small one fits.
 
 ## What it assumes
 

@@ -1,5 +1,8 @@
 # Reviews
 
+Each is as it was written. The first two bugs of both reviews below have since been fixed, and a verdict
+now says that its pushes are for still air. README.md has the faults and limits that are left.
+
 ## 2027-01-09, at a9d6f3d
 
 Each bug below was seen on the page, in Chromium, with real key and pointer events.
