@@ -184,9 +184,9 @@ holds only designs that were accepted as above.
 **The park stops a runaway within two turns.** It's proved that a piece is stopped once it's two turns
 downhill from the top of its run, and never on level ground. Keeping track of that top is only tested.
 
-**A refusal's reason appears in the window, clear of the controls.** It's proved that the place that's
-chosen is within the window's height if the reason fits there, and covers no control if any place would
-do. Measuring the page, and finding the controls that may have been used, are only tested.
+**A refusal's reason appears in the window, clear of the control that was used.** It's proved that the
+place that's chosen is within the window's height if the reason fits there, and that it's clear of the
+controls that were found, if any place is. Finding them, and measuring the page, are only tested.
 
 These are only tested:
 

@@ -156,6 +156,19 @@ test "whatever else is used next, a typed height is taken first, or its refusal 
   }
 }
 
+test "a tap in the field, or a swipe that scrolls the page, leaves her typing as it is" {
+  tab = open_with(Preset.tern.design())
+  tab.resize(820, 1180)
+  tab.type("Height", "22")
+  tab.tap("Height")
+  verdict = middle_of(tab, css("#verdict"))
+  Hand.finger.press(tab, verdict)
+  Hand.finger.move(tab, verdict - Vector { y: 100.0 })
+  Hand.finger.lift(tab)
+  expect middle_of(tab, css("#verdict")).y < verdict.y
+  expect tab.value("Height") == "22" and text_of(tab, "#refusal") == ""
+}
+
 test "if the button that leaves the field is refused too, both reasons are given" {
   tab = open_with(Design { outline: box(0, 0, 70, 1000) })
   tab.type("Height", "tall")
