@@ -48,7 +48,12 @@ view Page() {
         <ModelPanel/>
       </div>
       <div class="column">
-        <div id="summary" style.--held={if layout.held is some(held) { "{held.summary}px" } else { none }}><Summary/></div>
+        <div
+          id="summary"
+          style.--held={if layout.held is some(held) { "{held.summary}px" } else { none }}
+        >
+          <Summary/>
+        </div>
         <Park/>
         <Chart/>
         <PoseTable/>

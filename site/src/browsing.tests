@@ -50,7 +50,8 @@ pub fn middle_of(tab: BrowserTab, target: Str) -> Vector {
   Vector { x: box.x + box.width / 2.0, y: box.y + box.height / 2.0 }
 }
 
-// Scrolls the page until the target's middle is this many pixels down the window, or as near as it goes.
+// Scrolls the page until the target's middle is this many pixels down the window, or as near as it
+// goes.
 pub fn scroll_to(tab: BrowserTab, target: Str, y: Int) {
   tab.hover(target)
   tab.scroll_by(target, 0.0, (middle_of(tab, target).y - F64(y)).round())

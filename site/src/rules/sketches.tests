@@ -36,7 +36,9 @@ pub fn tight_sketch(seed: Int) -> Sculpture {
   for part in holes + List.filled_by(piece.design.weights.size, i => Part.weight(i)) {
     way = Vector.unit(tau * rng.float())
     for stride in [100.0, 10.0, 1.0] {
-      loop { piece = Sculpture(editing.moved(piece.design, part, way * stride)) catch _ { break } }
+      loop {
+        piece = Sculpture(editing.moved(piece.design, part, way * stride)) catch _ { break }
+      }
     }
   }
 

@@ -20,6 +20,8 @@ pub fn note_press(event: PointerEvent) {
 
 pub fn forget_press() { @pressed = none }
 
-pub fn measure() { @measured = Heights { summary: height_of("#summary"), page: height_of("main") } }
+pub fn measure() {
+  @measured = Heights { summary: height_of("#summary"), page: height_of("main") }
+}
 
 fn height_of(selector: Str) -> F64 { page.rect(selector)?.height else panic("it's always drawn") }

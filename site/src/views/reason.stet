@@ -40,8 +40,12 @@ fn top_in_sight() -> Int {
   board_top = pixels((page.rect("#board") else panic("it's always drawn")).y)
   var used = controls.filter_map(selector => page.rect(selector))
   if layout.pressed is some(spot) { used.push(spot) }
-  if studio.is_dragging and page.rect("#board [aria-pressed=true]") is some(held) { used.push(held) }
-  in_the_way = used.filter(rect => rect.x < reason.x + reason.width and reason.x < rect.x + rect.width)
+  if studio.is_dragging and page.rect("#board [aria-pressed=true]") is some(held) {
+    used.push(held)
+  }
+
+  in_the_way =
+    used.filter(rect => rect.x < reason.x + reason.width and reason.x < rect.x + rect.width)
   placing.top_for(pixels(reason.height), board_top + usual_top, seen(), in_the_way.map(band_round))
     - board_top
 }
