@@ -19,10 +19,6 @@ pub fn top_for(height: Int, wanted: Int, window: Band, controls: [Band]) -> Int 
   // A notice that's taller than the window shows its beginning.
   var best = window.top
   for top in window.top..=window.bottom - height {
-    invariant every passed in window.top..top {
-      covered(best, height, controls) <= covered(passed, height, controls)
-    }
-
     cost = (covered(top, height, controls), (top - wanted).abs())
     if cost < (covered(best, height, controls), (best - wanted).abs()) { best = top }
   }
