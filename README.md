@@ -226,6 +226,8 @@ These are only tested:
 These are known faults, left for now:
 
 - Entering the very figure that Height shows leaves Ctrl+Z dead in the field, and an old refusal up.
+- If the click that leaves Height is refused along with the height, and the next key is refused too,
+  its reason is added to those two, even if that repeats a sentence.
 - A tap on a small hole may select one of its points.
 - A swipe on the board doesn't scroll the page.
 - "There's no room for a hole" may be said where a small one fits.
