@@ -3,7 +3,7 @@ import random
 import test_tabs { BrowserTab, becomes_true, css, open_tab }
 import ../browsing { open_with, saved_design }
 import ../rules/figures
-import ../rules/samples { half_disc, slab, weight_at }
+import ../rules/samples { corner, half_disc, slab, weight_at }
 
 with test_tabs
 
@@ -130,4 +130,14 @@ test "whatever came before, no choice of a shape loses the design that she was w
 
     expect saved_design(tab) == hers
   }
+}
+
+test "Undo goes back 200 steps, and no more" {
+  set_time_limit(300s)
+  tab = open_with(Preset.boulder.design())
+  tab.focus("Point 5")
+  for _ in 0..101 { tab.press("left") }
+  for _ in 0..100 { tab.press("right") }
+  for _ in 0..200 { tab.press("ctrl+z") }
+  expect saved_design(tab).outline[4] == corner(-220, 1020) and tab.is_disabled("Undo")
 }

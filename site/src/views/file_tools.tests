@@ -3,6 +3,7 @@ import ../browsing { lean, open_with, saved_design, text_of }
 import ../rules/design { Design }
 import ../rules/presets { Preset }
 import ../rules/samples { half_disc, slab }
+import ../rules/scaling
 
 with test_tabs
 
@@ -47,6 +48,21 @@ test "the design that a file replaces is kept, unless the file is that very desi
   expect saved_design(tab) == half_disc()
   tab.click("My last design")
   expect saved_design(tab) == slab()
+}
+
+test "her last design may be one that a typed height has just made, or one from a file" {
+  tab = open_with(Preset.tern.design())
+  tab.type("Height", "2200")
+  tab.click("Moon")
+  expect tab.value("Height") == "1,890"
+  tab.click("My last design")
+  expect saved_design(tab) == scaling.resized(Preset.tern.piece(), 2200).design
+  thick_sloop = Design { ..Preset.sloop.design(), thickness: 200 }
+  open_file(tab, design_file.write(thick_sloop))
+  tab.click("Moon")
+  tab.reload()
+  tab.click("My last design")
+  expect saved_design(tab) == thick_sloop
 }
 
 test "a file that's refused says why, and leaves the board, Undo and the kept design as they were" {

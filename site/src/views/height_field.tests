@@ -5,7 +5,7 @@ import ../browsing {
 }
 import ../rules/design { Design }
 import ../rules/presets { Preset }
-import ../rules/samples { box, post, weight_at }
+import ../rules/samples { box, corner, post, smooth, weight_at }
 import ../rules/scaling
 import ../rules/siting { Site }
 import ../rules/vector { Vector }
@@ -156,6 +156,20 @@ test "whatever else is used next, a typed height is taken first, or its refusal 
   }
 }
 
+test "ballast that's added straight from the field is the resized piece's, in a step of its own" {
+  tab = open_with(Preset.tern.design())
+  tab.click("With lead")
+  expect text_of(tab, "#advice").contains(" 532 + 150 mm across")
+  tab.type("Height", "2200")
+  tab.click("Add the ballast")
+  expect tab.value("Height") == "2,200" and headline(tab).ends_with(" upright.")
+  expect saved_design(tab).weights[1..].map(weight => 2 * weight.radius) == [606, 154]
+  tab.click("Undo")
+  expect saved_design(tab) == grown_tern() and grown_tern().weights.size == 1
+  tab.click("Undo")
+  expect saved_design(tab) == Preset.tern.design()
+}
+
 test "a tap in the field, or a swipe that scrolls the page, leaves her typing as it is" {
   tab = open_with(Preset.tern.design())
   tab.resize(820, 1180)
@@ -202,6 +216,26 @@ test "a tern with its suggested ballast grows to 2,000, and is told which height
   expect text_of(tab, "#refusal")
     == "It can’t be 1,998 mm tall. A wall would be under 20 mm, only because of rounding."
       + " The nearest height that works is 1,999 mm."
+}
+
+test "at 1,973 that tern's weights are rounded away from their walls, which moves its lean" {
+  tab = open_with(Preset.tern.design())
+  tab.click("With lead")
+  tab.type("Wanted lean", "15")
+  tab.click("Add the ballast")
+  enter(tab, "1973")
+  expect tab.value("Height") == "1,973" and headline(tab).ends_with(" leaning 14.6° right.")
+  expect saved_design(tab).weights
+    == [weight_at(-222, -693, 172), weight_at(657, -147, 317), weight_at(1045, 492, 30)]
+}
+
+test "a curve that's steered by two close points misses its height, and the field shows by how much" {
+  tab = open_with(Design {
+    outline: [smooth(-700, 0), smooth(-690, -44), corner(700, 0), smooth(0, 500)],
+  })
+
+  enter(tab, "2000")
+  expect tab.value("Height") == "1,995" and text_of(tab, "#refusal") == ""
 }
 
 test "a smaller moon is green, and a still smaller one could be pushed over" {

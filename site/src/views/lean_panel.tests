@@ -1,6 +1,6 @@
 import math { pi }
 import test_tabs { css, wait }
-import ../browsing { lean, open_with, saved_design, text_of }
+import ../browsing { lean, open_with, point_to, press_on, saved_design, text_of }
 import ../rules/design { Design }
 import ../rules/plain
 import ../rules/plane { Point }
@@ -72,6 +72,20 @@ test "a suggestion can be dismissed, and doesn't outlive its shape" {
   expect text_of(tab, "#advice")
     == "No ballast was found for that lean. Try a rounder base, or a hole on the other side."
   expect tab.count(css(".suggested")) == 0 and not tab.is_visible("Add the ballast")
+}
+
+test "a suggestion is put away during a drag, and is back when that's canceled" {
+  tab = open_with(Preset.tern.design())
+  tab.click("Suggest ballast")
+  offer = "Put 150 kg of tungsten in 1 pocket, 280 mm across, where the board shows gold."
+  expect text_of(tab, "#advice") == offer
+  press_on(tab, 690, 790)
+  point_to(tab, 690, 850)
+  expect text_of(tab, "#advice") == "Let go to see the ballast for this shape."
+  expect tab.count(css(".suggested")) == 0
+  tab.press("escape")
+  tab.pointer_up()
+  expect text_of(tab, "#advice") == offer and tab.attribute(css(".suggested"), "r") == "140"
 }
 
 test "a fallen piece is stood up to show its new lean" {
