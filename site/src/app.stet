@@ -2,7 +2,10 @@ import widgets/tooltips
 import ./rules/design { Design }
 import ./rules/presets { Preset }
 import ./state/commands
+import ./state/height_entry
 import ./state/layout
+import ./state/refusals
+import ./state/saving
 import ./state/studio
 import ./state/sway
 import ./views/chart { Chart }
@@ -18,17 +21,17 @@ import ./views/workbench { Workbench }
 view Page() {
   <main
     on.keydown={
-      studio.move_on()
+      refusals.move_on()
       layout.forget_press()
       commands.press_anywhere(event)
     }
-    on.keyup={studio.move_on()}
+    on.keyup={refusals.move_on()}
     on.pointerdown={
-      studio.move_on()
+      refusals.move_on()
       layout.note_press(event)
     }
     // Unlike a mouse, these can work a control and leave the focus in Height.
-    on.pointerup={if event.touch or event.pen { studio.enter_height() }}
+    on.pointerup={if event.touch or event.pen { height_entry.enter() }}
   >
     <header class="masthead">
       <hgroup>
@@ -37,7 +40,7 @@ view Page() {
       </hgroup>
       <Presets/>
     </header>
-    if studio.is_saved_unreadable {
+    if saving.is_unreadable {
       <p id="unopened" role="alert">"The saved design couldn’t be opened, so this is the tern."</p>
     }
     <div class="bench">

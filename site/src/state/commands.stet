@@ -2,6 +2,7 @@
 import widgets/shortcuts { Command }
 import ../rules/editing
 import ../rules/vector { Vector }
+import ./refusals
 import ./studio
 
 pub type Action = undo | redo | deselect | remove | move(Vector) | resize(F64)
@@ -44,7 +45,7 @@ pub fn run(chosen: Action) {
     (:redo, _) => studio.redo()
     (:deselect, _) => {
       studio.select(none)
-      studio.dismiss_refusal()
+      refusals.note(:escape)
     }
     (:remove, some(part)) => studio.change(editing.without(drawn, part), none)
     (:move(shift), some(part)) => studio.change(editing.moved(drawn, part, shift), part)
@@ -55,12 +56,12 @@ pub fn run(chosen: Action) {
 
 pub fn cut_hole() {
   wanted =
-    editing.with_new_hole(studio.piece) else return studio.refuse("There’s no room for a hole.")
+    editing.with_new_hole(studio.piece) else return refusals.refuse("There’s no room for a hole.")
   studio.change(wanted, :hole(wanted.holes.size - 1))
 }
 
 pub fn hide_weight() {
-  wanted =
-    editing.with_new_weight(studio.piece) else return studio.refuse("There’s no room for a weight.")
+  wanted = editing.with_new_weight(studio.piece)
+    else return refusals.refuse("There’s no room for a weight.")
   studio.change(wanted, :weight(wanted.weights.size - 1))
 }

@@ -1,6 +1,5 @@
 import test_tabs { BrowserTab, css }
 import ../browsing { open_with, point_to, press_on, saved_design, text_of }
-import ../rules/design { Design }
 import ../rules/presets { Preset }
 import ../rules/samples { box, smooth }
 

@@ -3,6 +3,7 @@ import random
 import test_tabs { BrowserTab, becomes_true, css, open_tab }
 import ../browsing { open_with, saved_design }
 import ../rules/figures
+import ../rules/presets { Preset }
 import ../rules/samples { corner, half_disc, slab, weight_at }
 
 with test_tabs

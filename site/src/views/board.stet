@@ -7,7 +7,9 @@ import ../rules/sculpture { half_height, half_width }
 import ../rules/vector { Vector }
 import ../state/advice
 import ../state/grounds
+import ../state/height_entry
 import ../state/layout
+import ../state/refusals
 import ../state/studio
 import ./marks { CenterMark }
 
@@ -28,8 +30,8 @@ pub view Board() {
     if event.button != 0 or (studio.is_dragging and event.id != @pointer) { return }
 
     // A new height moves everything, so the press that enters it takes hold of nothing.
-    is_new_height = studio.height_draft is some(typed) and typed != studio.height_shown
-    studio.enter_height()
+    is_new_height = height_entry.draft is some(typed) and typed != height_entry.shown
+    height_entry.enter()
     if is_new_height { return studio.select(none) }
 
     @pointer = event.id
@@ -44,6 +46,11 @@ pub view Board() {
     }
   }
 
+  fn cancel() {
+    refusals.note(:canceled_press)
+    studio.cancel_drag()
+  }
+
   <svg
     id="board"
     viewBox="{-width / 2.0} {-height / 2.0} {width} {height}"
@@ -52,8 +59,8 @@ pub view Board() {
     tabindex="-1"
     on.pointerdown={press(event)}
     on.pointermove={if event.id == @pointer { studio.drag_to(place_of(event)) }}
-    on.pointerup={if event.id == @pointer and studio.is_dragging { studio.end_drag() }}
-    on.pointercancel={if event.id == @pointer { studio.cancel_drag() }}
+    on.pointerup={if event.id == @pointer { studio.end_drag() }}
+    on.pointercancel={if event.id == @pointer { cancel() }}
   >
     <Paper/>
     <g transform="scale(1 -1)">
@@ -174,7 +181,7 @@ view Suggested() {
 }
 
 view Refused() {
-  wanted = studio.refusal?.wanted else return
+  wanted = refusals.current?.wanted else return
 
   <g class="refused">
     if wanted.outline != studio.piece.design.outline {

@@ -3,6 +3,7 @@ import browser
 import icons { Icon }
 import uploads
 import ../rules/design_file
+import ../state/refusals
 import ../state/studio
 import ../state/sway
 
@@ -31,4 +32,4 @@ action open(file: File) {
   sway.stand_up()
 }
 
-fn refuse(reason: Str) { studio.refuse("That file wasn’t opened. {reason}") }
+fn refuse(reason: Str) { refusals.refuse("That file wasn’t opened. {reason}") }

@@ -1,12 +1,12 @@
 // Shows how tall the piece is, and resizes it to a height that's typed.
 import ../state/commands
-import ../state/studio
+import ../state/height_entry
 
 pub view HeightField() {
   fn press(event: KeyEvent) {
     if event.key == "Escape" {
-      studio.type_height(none)
-    } else if studio.height_draft is none {
+      height_entry.set_draft(none)
+    } else if height_entry.draft is none {
       // There's no typing for Ctrl+Z to undo, so it's the piece's, as it is anywhere else.
       commands.press_anywhere(KeyEvent { ..event, in_text_field: false })
     }
@@ -20,10 +20,10 @@ pub view HeightField() {
       inputmode="numeric"
       autocomplete="off"
       aria-describedby="height-unit"
-      value={studio.height_draft else studio.height_shown}
-      on.input={studio.type_height(value)}
-      on.change={studio.enter_height()}
-      on.blur={studio.enter_height()}
+      value={height_entry.draft else height_entry.shown}
+      on.input={height_entry.set_draft(value)}
+      on.change={height_entry.enter()}
+      on.blur={height_entry.enter()}
       on.keydown={press(event)}
     />
     <span id="height-unit">"mm"</span>

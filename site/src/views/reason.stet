@@ -4,6 +4,7 @@ import page { Rect }
 import ../rules/figures { unbroken }
 import ../rules/placing { Band }
 import ../state/layout
+import ../state/refusals
 import ../state/studio
 
 // These are in pixels: below the board's top, and round the window's edges and the controls.
@@ -22,7 +23,7 @@ pub view Reason(message: Str) {
   var top = usual_top
 
   task place {
-    restart on studio.refusal_count, studio.piece
+    restart on refusals.count, studio.piece
 
     await next_draw()
     @top = top_in_sight()

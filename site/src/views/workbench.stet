@@ -2,6 +2,7 @@
 import icons { Icon }
 import ../rules/design { Design, Thickness, stock_thicknesses }
 import ../state/commands
+import ../state/refusals
 import ../state/studio
 import ./board { Board }
 import ./file_tools { FileTools }
@@ -45,7 +46,7 @@ pub view Workbench() {
     </header>
     <div class="sheet" on.keydown={commands.press_on_board(event)}>
       <Board/>
-      if studio.refusal is some(refusal) { <Reason message={refusal.message}/> }
+      if refusals.current is some(refusal) { <Reason message={refusal.message}/> }
     </div>
     <div
       id="part-tools"
