@@ -14,10 +14,6 @@
 
 html, body { background: var(--paper) }
 
-/* Under a drag, a scroll bar that came or a page that got shorter would move the board. */
-html { overflow-y: scroll }
-.strut { position: absolute; top: 0; width: 1px; visibility: hidden }
-
 main { max-width: 92rem; margin: 0 auto; padding: 1rem clamp(0.6rem, 2vw, 1.75rem) 2rem }
 
 .masthead { display: flex; flex-wrap: wrap; align-items: center; justify-content: space-between; gap: 0.5rem 2rem; margin-bottom: 0.9rem }
@@ -53,10 +49,7 @@ main { max-width: 92rem; margin: 0 auto; padding: 1rem clamp(0.6rem, 2vw, 1.75re
 @media (max-width: 60rem) {
   .bench { grid-template-columns: minmax(0, 1fr) }
   .column { display: contents }
-
-  /* This is above the board, so under a drag a verdict that grows lies over the park. */
-  #summary { order: -1; height: var(--held, auto); z-index: 1 }
-  #summary > * { min-height: 100% }
+  #summary { order: -1 }
 }
 
 @media (max-width: 32rem) {

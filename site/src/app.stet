@@ -2,36 +2,29 @@ import widgets/tooltips
 import ./rules/design { Design }
 import ./rules/presets { Preset }
 import ./state/commands
-import ./state/height_entry
-import ./state/layout
-import ./state/refusals
+import ./state/last_press
 import ./state/saving
 import ./state/studio
 import ./state/sway
 import ./views/chart { Chart }
+import ./views/height_field { AroundHeight }
 import ./views/lean_panel { LeanPanel }
 import ./views/marks { Thumbnail }
 import ./views/model_panel { ModelPanel }
 import ./views/park { Park }
 import ./views/pose_table { PoseTable }
 import ./views/site_panel { SitePanel }
+import ./views/still_board { PageRoom, SummaryRoom }
 import ./views/summary { Summary }
 import ./views/workbench { Workbench }
 
 view Page() {
-  <main
+  <AroundHeight
     on.keydown={
-      refusals.move_on()
-      layout.forget_press()
+      last_press.forget()
       commands.press_anywhere(event)
     }
-    on.keyup={refusals.move_on()}
-    on.pointerdown={
-      refusals.move_on()
-      layout.note_press(event)
-    }
-    // Unlike a mouse, these can work a control and leave the focus in Height.
-    on.pointerup={if event.touch or event.pen { height_entry.enter() }}
+    on.pointerdown={last_press.note(event)}
   >
     <header class="masthead">
       <hgroup>
@@ -51,20 +44,15 @@ view Page() {
         <ModelPanel/>
       </div>
       <div class="column">
-        <div
-          id="summary"
-          style.--held={if layout.held is some(held) { "{held.summary}px" } else { none }}
-        >
-          <Summary/>
-        </div>
+        <SummaryRoom><Summary/></SummaryRoom>
         <Park/>
         <Chart/>
         <PoseTable/>
       </div>
     </div>
-    if layout.held is some(held) { <div class="strut" style.height="{held.page}px"></div> }
+    <PageRoom/>
     <tooltips.Tooltips/>
-  </main>
+  </AroundHeight>
 }
 
 view Presets() {

@@ -1,4 +1,4 @@
-// What's typed in Height, and what comes of entering it.
+// What's typed in Height, and what comes of entering it. views/height_field.stet says when that is.
 import ../rules/scaling
 import ../rules/typed_height
 import ./refusals
@@ -11,6 +11,7 @@ pub live shown = scaling.height_of(studio.piece.design).with_commas()
 
 pub fn set_draft(typed: Text?) { @draft = typed }
 
+// This uses the draft up, so only the first of several events that leave the field does anything.
 pub fn enter() {
   typed = @draft.take() else return
   refusals.note(:entered_height)
@@ -19,4 +20,12 @@ pub fn enter() {
   }
 
   studio.change(resized.design, studio.selection)
+}
+
+// Returns whether that uses up the press. A new height moves everything on the board, so the press
+// that enters one takes hold of nothing, even if the height is refused.
+pub fn enter_by_press() -> Bool {
+  is_new = @draft is some(typed) and typed != @shown
+  enter()
+  is_new
 }

@@ -28,7 +28,8 @@ pub var current: Refusal? = none
 pub var count = 0
 
 // The click that leaves Height goes on to its button. Until she moves on from that click, the
-// height's reason outlasts a new piece, and another reason is added to it.
+// height's reason outlasts a new piece, and another reason is added to it. views/height_field.stet
+// has the order of those events.
 var is_height_fresh = false
 
 pub fn refuse(message: Str) {

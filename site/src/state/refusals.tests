@@ -1,7 +1,7 @@
 import test_tabs { BrowserTab, css }
 import ../browsing { open_with, point_to, press_on, saved_design, text_of }
 import ../rules/presets { Preset }
-import ../rules/samples { box, smooth }
+import ../rules/samples { box, smooth, weight_at }
 
 with test_tabs
 
@@ -65,4 +65,27 @@ test "a touch that's canceled clears its reason, even if it took hold of nothing
   expect reason(tab) == "Those two points would be too close together."
   tab.cancel_touch()
   expect reason(tab) == ""
+}
+
+test "a key moves on from the click that left Height, even if nothing has the focus" {
+  tab = open_with(Preset.tern.design())
+  tab.click("Cut a hole")
+  tab.type("Height", "tall")
+  tab.click(css("h1"))
+  expect reason(tab) == not_a_height
+  tab.press("ctrl+z")
+  expect reason(tab) == "" and saved_design(tab) == Preset.tern.design()
+}
+
+// This is a known fault, which README.md lists.
+test "a key that's refused straight after two reasons adds a third" {
+  tab = open_with(Design { outline: box(-40, 0, 40, 1000), weights: [weight_at(0, 500, 20)] })
+  shows = "A weight needs 20 mm of steel all round it."
+  tab.focus("Weight 1")
+  tab.type("Height", "tall")
+  tab.click("Larger")
+  tab.press("right")
+  expect reason(tab) == "{not_a_height} {shows} {shows}"
+  tab.press("right")
+  expect reason(tab) == shows
 }

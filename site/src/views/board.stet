@@ -8,10 +8,10 @@ import ../rules/vector { Vector }
 import ../state/advice
 import ../state/grounds
 import ../state/height_entry
-import ../state/layout
 import ../state/refusals
 import ../state/studio
 import ./marks { CenterMark }
+import ./still_board
 
 const margin = 80
 const width = F64(2 * (half_width + margin))
@@ -28,20 +28,13 @@ pub view Board() {
 
   fn press(event: PointerEvent) {
     if event.button != 0 or (studio.is_dragging and event.id != @pointer) { return }
-
-    // A new height moves everything, so the press that enters it takes hold of nothing.
-    is_new_height = height_entry.draft is some(typed) and typed != height_entry.shown
-    height_entry.enter()
-    if is_new_height { return studio.select(none) }
+    if height_entry.enter_by_press() { return studio.select(none) }
 
     @pointer = event.id
     pixels = if event.touch { 24.0 } else { 14.0 }
     place = place_of(event)
     match picking.target_at(studio.piece, studio.selection, place, pixels * width / event.width) {
-      some(target) => {
-        layout.measure()
-        studio.begin_drag(target, place)
-      }
+      some(target) => still_board.begin_drag(target, place)
       none => studio.select(none)
     }
   }

@@ -3,7 +3,7 @@ import browser
 import page { Rect }
 import ../rules/figures { unbroken }
 import ../rules/placing { Band }
-import ../state/layout
+import ../state/last_press
 import ../state/refusals
 import ../state/studio
 
@@ -40,7 +40,7 @@ fn top_in_sight() -> Int {
   reason = page.rect("#refusal") else panic("it has been drawn")
   board_top = pixels((page.rect("#board") else panic("it's always drawn")).y)
   var used = controls.filter_map(selector => page.rect(selector))
-  if layout.pressed is some(spot) { used.push(spot) }
+  if last_press.spot is some(spot) { used.push(spot) }
   if studio.is_dragging and page.rect("#board [aria-pressed=true]") is some(held) {
     used.push(held)
   }
