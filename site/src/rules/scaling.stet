@@ -12,7 +12,13 @@ pub const most_height = 2600
 
 pub type Height = Int where least_height <= it <= most_height
 
-pub type Misfit = too_wide(millimeters: Int) | weight_too_small | weight_too_large | unsound(Flaw)
+// `rounding` is a wall that's too thin in a growing piece, which an exact copy wouldn't have.
+pub type Misfit =
+  | too_wide(millimeters: Int)
+  | weight_too_small
+  | weight_too_large
+  | unsound(Flaw)
+  | rounding
 
 // The outline is measured in whole nanometers, so that all the scaling after that is exact.
 const nanometers = 1_000_000
@@ -23,14 +29,16 @@ data Frame { x: Int, y: Int, width: Int, height: Int }
 fn Frame.new(outline: [Knot]) -> Frame {
   box = curve.bounds(curve.spans(outline))
   Frame {
-    x: finely(box.middle().x),
-    y: finely(box.middle().y),
-    width: finely(box.size().x),
-    height: finely(box.size().y),
+    x: in_nanometers(box.middle().x),
+    y: in_nanometers(box.middle().y),
+    width: in_nanometers(box.size().x),
+    height: in_nanometers(box.size().y),
   }
 }
 
-fn finely(millimeters: F64) -> Int { (millimeters * F64(nanometers)).round().to_int_clamped() }
+fn in_nanometers(millimeters: F64) -> Int {
+  (millimeters * F64(nanometers)).round().to_int_clamped()
+}
 
 // How tall the outline is as drawn, to the nearest millimeter.
 pub fn height_of(drawn: Design) -> Int { nearest(Frame(drawn.outline).height, nanometers) }
@@ -89,7 +97,8 @@ spec fn is_point_copy(made: Point, point: Point, frame: Frame, height: Int) -> B
   frame.height > 0 and x * x + y * y <= frame.height * frame.height
 }
 
-// Of the ways to round the copy, this takes the one that's nearest to the height.
+// The copy is rounded to come as near to the height as it can. If that leaves a growing piece with
+// a thin wall, its holes and weights are rounded a second time, away from their walls.
 pub fn resized(piece: Sculpture, height: Height) -> Sculpture fails Misfit {
   claim if succeeds { is_resized(result.design, piece.design, height) }
 
@@ -97,22 +106,38 @@ pub fn resized(piece: Sculpture, height: Height) -> Sculpture fails Misfit {
   width = nearest(frame.width * height, frame.height)
   if width > 2 * sculpture.half_width { fail Misfit.too_wide(width) }
 
-  var copies = biases.map(bias => scaled(piece.design, frame, height, bias))
-  copies.sort_by(drawn => (height_of(drawn) - height).abs())
-  for drawn in copies {
-    return Sculpture(drawn) catch flaw {
-      // A copy that fills the plate may be over its edge only by how it was rounded.
-      if flaw == :off_plate { continue }
-      if not is_from_rounding(flaw, piece.design, height) { fail Misfit.unsound(flaw) }
-      Sculpture(eased(drawn, piece.design, frame, height)) catch _ { fail Misfit.unsound(flaw) }
+  match first_rounding(piece.design, frame, height) {
+    :sound(made) => made
+    :flawed(made, flaw) if is_from_rounding(flaw, piece.design, height) => {
+      Sculpture(eased(made, piece.design, frame, height)) catch _ { fail Misfit.rounding }
     }
+    :flawed(_, flaw) => fail Misfit.unsound(flaw)
+  }
+}
+
+type Attempt = sound(Sculpture) | flawed(Design, Flaw)
+
+fn attempt_at(made: Design) -> Attempt {
+  :sound(Sculpture(made) catch flaw { return :flawed(made, flaw) })
+}
+
+// A copy that fills the plate may be over its edge only by how it was rounded. So of the ways to
+// round it, this takes the nearest to the height that isn't refused for that.
+fn first_rounding(drawn: Design, frame: Frame, height: Height) -> Attempt fails Misfit {
+  claim if fails :unsound(flaw) { flaw is :off_plate }
+
+  var copies = biases.map(bias => scaled(drawn, frame, height, bias))
+  copies.sort_by(made => (height_of(made) - height).abs())
+  for made in copies {
+    attempt = attempt_at(made)
+    if attempt is not :flawed(_, :off_plate) { return attempt }
   }
 
   fail Misfit.unsound(:off_plate)
 }
 
 // Growing makes no wall thinner, so one that comes out too thin is down to rounding.
-pub fn is_from_rounding(flaw: Flaw, drawn: Design, height: Height) -> Bool {
+fn is_from_rounding(flaw: Flaw, drawn: Design, height: Height) -> Bool {
   height > height_of(drawn) and flaw is :weight_shows | :hole_breaks_out
 }
 
@@ -156,12 +181,13 @@ fn roomiest_point(
 
   plain = scaled_point(point, frame, height, Bias {})
 
-  // A tie goes the same way on each side of the middle.
+  // A tie goes the same way on each side of the middle. Room is ranked in whole nanometers, so that
+  // a float's last digits can't break a tie one way on the left and another on the right.
   outward = if plain.x < 0 { -1 } else { 1 }
   [0, outward, -outward]
       .flat_map(x => [0, 1, -1].map(y => Point { x: plain.x + x, y: plain.y + y }))
       .filter(made => is_under_a_millimeter_out(made, point, frame, height))
-      .max_by(made => finely(room.clearance(Vector.from(made), edges, weights)))
+      .max_by(made => in_nanometers(room.clearance(Vector.from(made), edges, weights)))
     else plain
 }
 
@@ -174,6 +200,7 @@ fn is_under_a_millimeter_out(made: Point, point: Point, frame: Frame, height: He
 
 fn scaled(drawn: Design, frame: Frame, height: Height, bias: Bias) -> Design {
   claim if succeeds { is_copy(result, drawn, frame, height) }
+  claim never fails :unsound(_)
 
   Design {
     outline: scaled_ring(drawn.outline, frame, height, bias),

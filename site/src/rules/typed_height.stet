@@ -8,8 +8,7 @@ pub fn Refusal.reason(self) -> Text {
   match self {
     :not_a_height => "The height has to be a whole number from 300 to 2,600 mm."
     :misfit(height, misfit) => "It can’t be {height.with_commas()} mm tall. {explain(misfit)}"
-    :rounding(height, nearest) => "It can’t be {height.with_commas()} mm tall."
-      + " A wall would be under 20 mm, only because of rounding."
+    :rounding(height, nearest) => "It can’t be {height.with_commas()} mm tall. {explain(:rounding)}"
       + " The nearest height that works is {nearest.with_commas()} mm."
   }
 }
@@ -21,6 +20,7 @@ fn explain(misfit: Misfit) -> Text {
     :weight_too_large => "A weight would be over 1,000 mm across."
     :unsound(:crowded_knots) => "Two of its points would be under 40 mm apart."
     :unsound(flaw) => flaw.message
+    :rounding => "A wall would be under 20 mm, only because of rounding."
   }
 }
 
@@ -40,6 +40,9 @@ pub fn apply(piece: Sculpture, typed: Str) -> Sculpture fails Refusal {
     flaw is not :weight_shows | :hole_breaks_out
   }
 
+  // Nor is rounding blamed without the nearest height that works.
+  claim if fails :misfit(_, misfit) { misfit is not :rounding }
+
   claim if fails :rounding(height, nearest) {
     whole_number(typed) == height and is_nearest_taken(piece, height, nearest)
   }
@@ -48,10 +51,7 @@ pub fn apply(piece: Sculpture, typed: Str) -> Sculpture fails Refusal {
   if number == scaling.height_of(piece.design) { return piece }
   height = Height.of(number) else fail Refusal.not_a_height
   scaling.resized(piece, height) catch misfit {
-    if misfit is :unsound(flaw) and scaling.is_from_rounding(flaw, piece.design, height) {
-      fail Refusal.rounding(height, nearest_taken(piece, height))
-    }
-
+    if misfit is :rounding { fail Refusal.rounding(height, nearest_taken(piece, height)) }
     fail Refusal.misfit(height, misfit)
   }
 }
