@@ -149,9 +149,9 @@ fn Balance.trimmed(self, weight: Weight) -> Weight {
 // A weight that's high up can balance the piece and yet leave it top-heavy.
 fn Balance.holds_with(self, weight: Weight) -> Bool {
   center = (@moments + mass.of_weight(weight)).center()
-  here = rolling.height_of(@outline, center, @step, @along)
+  here = rolling.height_above_ground(@outline, center, @step, @along)
   [-1.0, 1.0].all(offset => {
-    there = rolling.height_of(@outline, center, @step + offset, @along)
+    there = rolling.height_above_ground(@outline, center, @step + offset, @along)
     rolling.level_of(there, offset * rolling.stride(here, there), @along)
       > rolling.level_of(here, 0.0, @along)
   })

@@ -36,7 +36,7 @@ pub fn moved(take drawn: Design, part: Part, shift: Vector) -> Design {
 
 fn move(edit point: Point, shift: Vector) { point = (Vector.from(point) + shift).rounded() }
 
-pub fn resized(take drawn: Design, part: Part, factor: F64) -> Design {
+pub fn with_part_scaled(take drawn: Design, part: Part, factor: F64) -> Design {
   match part {
     :knot(_, _) => {}
     :hole(index) => {

@@ -26,15 +26,15 @@ test "an edit to the second hole or weight leaves the first alone" {
   expect moved(twice, :weight(1), shift).weights == [weight, weight_at(210, 0, 50)]
   expect moved(twice, :knot(:hole(1), 1), shift).holes.map(knots => knots[1])
     == [hole[1], corner(-90, 0)]
-  expect resized(twice, :hole(1), 0.5).holes == [hole, box(-250, 50, -150, 150)]
-  expect resized(twice, :weight(1), 2.0).weights == [weight, weight_at(200, 0, 100)]
+  expect with_part_scaled(twice, :hole(1), 0.5).holes == [hole, box(-250, 50, -150, 150)]
+  expect with_part_scaled(twice, :weight(1), 2.0).weights == [weight, weight_at(200, 0, 100)]
   expect with_metal(twice, 1, :tungsten).weights == [weight, weight_at(200, 0, 50, :tungsten)]
   expect without(without(twice, :hole(1)), :weight(1)) == pierced()
 }
 
 test "a hole grows about its middle, and a weight stops at its limits" {
-  expect resized(pierced(), :hole(0), 1.5).holes == [box(-50, 350, 250, 650)]
-  expect resized(pierced(), :weight(0), 0.1).weights[0].radius == 20
+  expect with_part_scaled(pierced(), :hole(0), 1.5).holes == [box(-50, 350, 250, 650)]
+  expect with_part_scaled(pierced(), :weight(0), 0.1).weights[0].radius == 20
 }
 
 test "a new knot goes in the middle of its span, and can be taken out again" {

@@ -3,7 +3,8 @@
 // include both ends of the turn, which differ on a slope. Every other turn rises and falls as this
 // one does.
 
-pub type Height = F64 where it.is_finite()
+// This is measured straight up, in millimeters.
+pub type Level = F64 where it.is_finite()
 
 pub table Side | sign: Int {
   left         | -1
@@ -20,7 +21,7 @@ pub fn Pose.reach(self, side: Side) -> Int {
 // The claims below are written with these three, which share nothing with the code that they judge.
 // `way` is -1 or 1. This is 1 if a roll of one step raises the center of mass, and -1 if it drops
 // it.
-spec fn climb(levels: [Height], from: Int, way: Int) -> Int {
+spec fn climb(levels: [Level], from: Int, way: Int) -> Int {
   require levels.size > 1
 
   left = (if way < 0 { from - 1 } else { from }).floor_mod(levels.size - 1)
@@ -34,7 +35,7 @@ spec fn climb(levels: [Height], from: Int, way: Int) -> Int {
 }
 
 // A roll of one step either way raises the center of mass. To the right, it may take two.
-spec fn is_dip(levels: [Height], step: Int) -> Bool {
+spec fn is_dip(levels: [Level], step: Int) -> Bool {
   0 <= step < levels.size - 1
     and climb(levels, step, -1) > 0
     and climb(levels, step, 1) >= 0
@@ -42,28 +43,28 @@ spec fn is_dip(levels: [Height], step: Int) -> Bool {
 }
 
 // A tipping point is the first place beyond which the center of mass drops.
-spec fn tips_at(levels: [Height], from: Int, way: Int, reach: Int) -> Bool {
+spec fn tips_at(levels: [Level], from: Int, way: Int, reach: Int) -> Bool {
   0 <= reach < levels.size - 1
     and climb(levels, from + way * reach, way) < 0
     and every done in 0..reach { climb(levels, from + way * done, way) >= 0 }
 }
 
 // The levels before and after a roll of one step.
-inline fn one_step(levels: [Height], from: Int, side: Side) -> (Height, Height) {
+inline fn one_step(levels: [Level], from: Int, side: Side) -> (Level, Level) {
   require levels.size > 1
 
   left = (if side == :left { from - 1 } else { from }).floor_mod(levels.size - 1)
   if side == :left { (levels[left + 1], levels[left]) } else { (levels[left], levels[left + 1]) }
 }
 
-fn rises(levels: [Height], from: Int, side: Side) -> Bool {
+fn rises(levels: [Level], from: Int, side: Side) -> Bool {
   require levels.size > 1
 
   (before, after) = one_step(levels, from, side)
   after > before
 }
 
-inline fn drops(levels: [Height], from: Int, side: Side) -> Bool {
+inline fn drops(levels: [Level], from: Int, side: Side) -> Bool {
   require levels.size > 1
 
   (before, after) = one_step(levels, from, side)
@@ -73,7 +74,7 @@ inline fn drops(levels: [Height], from: Int, side: Side) -> Bool {
 // Whether a small roll either way raises the center of mass. If the bottom of a dip falls midway
 // between two steps, they tie, and the first of them stands for it. A longer level stretch isn't
 // stable, since nothing there would bring the shape back.
-pub fn is_stable(levels: [Height], step: Int) -> Bool {
+pub fn is_stable(levels: [Level], step: Int) -> Bool {
   require levels.size > 1
   claim result == is_dip(levels, step.floor_mod(levels.size - 1))
 
@@ -82,7 +83,7 @@ pub fn is_stable(levels: [Height], step: Int) -> Bool {
     and (rises(levels, step, :right) or rises(levels, step + 1, :right))
 }
 
-fn steps_to_tip(levels: [Height], from: Int, side: Side) -> Int {
+fn steps_to_tip(levels: [Level], from: Int, side: Side) -> Int {
   proved require is_dip(levels, from)
   spec way = if side == :left { -1 } else { 1 }
   claim never panics
@@ -101,7 +102,7 @@ fn steps_to_tip(levels: [Height], from: Int, side: Side) -> Int {
   panic("within one turn, it must drop into the same dip again")
 }
 
-pub fn find(levels: [Height]) -> List<Pose> {
+pub fn find(levels: [Level]) -> List<Pose> {
   // Only stable poses are listed, and none is left out.
   claim every pose in result { is_dip(levels, pose.step) }
   claim every step in 0..levels.size - 1 {

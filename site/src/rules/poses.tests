@@ -1,8 +1,8 @@
 // The next turn starts lower than this one by `fall`.
 fn poses_of(levels: [Int], fall: Int = 0) -> List<(Int, Int, Int)> {
   ends = levels.map(level => level) + levels[..min(1, levels.size)].map(first => first - fall)
-  heights = ends.filter_map(level => Height.of(F64(level)))
-  find(heights).map(pose => (pose.step, pose.left_reach, pose.right_reach))
+  find(ends.filter_map(level => Level.of(F64(level))))
+    .map(pose => (pose.step, pose.left_reach, pose.right_reach))
 }
 
 test "each dip is found, with the way to the crest on either side" {
@@ -28,12 +28,12 @@ test "on a slope, the step between the two ends of the list is neither a dip nor
   expect poses_of([8, 9, 6, 3], fall: 6) == [(0, 3, 1)]
 }
 
-type Level = Int where 0 <= it <= 4
+type SmallLevel = Int where 0 <= it <= 4
 
 test "starting the turn a step later finds the same poses" (
-  first: Level,
-  rest: List<Level>,
-  drop: Level,
+  first: SmallLevel,
+  rest: List<SmallLevel>,
+  drop: SmallLevel,
 ) {
   fall = each(0, Int(drop), -drop)
   others = rest.map(level => Int(level))

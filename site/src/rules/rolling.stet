@@ -4,7 +4,7 @@
 import math { tau }
 import ./curve { Span }
 import ./mass { Moments }
-import ./poses { Height, Pose }
+import ./poses { Level, Pose }
 import ./sculpture { Sculpture }
 import ./siting { Along, Site }
 import ./vector { Vector }
@@ -15,6 +15,8 @@ pub const step_radians = tau / F64(steps)
 
 // This is in millimeters per second squared.
 pub const gravity = 9810.0
+
+pub type Height = F64 where it.is_finite()
 
 // The three lists of figures have both ends of the turn.
 pub data Roll {
@@ -27,7 +29,7 @@ pub data Roll {
   thickness: Int,
   heights: List<Height>,
   travels: List<F64>,
-  levels: List<Height>,
+  levels: List<Level>,
   poses: List<Pose>,
 }
 
@@ -38,8 +40,10 @@ pub fn roll(piece: Sculpture, site: Site = Site {}) -> Roll {
   outline = curve.spans(piece.design.outline)
   moments = mass.of_design(piece.design)
   center = moments.center()
-  heights =
-    List.filled_by(steps + 1, step => height_of(outline, center, F64(step % steps), site.along))
+  heights = List.filled_by(
+    steps + 1,
+    step => height_above_ground(outline, center, F64(step % steps), site.along),
+  )
   travels = travels_by(heights)
   levels = List.filled_by(steps + 1, step => level_of(heights[step], travels[step], site.along))
   Roll {
@@ -71,7 +75,7 @@ fn travels_by(heights: [Height]) -> List<F64> {
 }
 
 // The level of a place that's so high above the ground, and so far along it to the right.
-pub fn level_of(height: Height, travel: F64, along: Along) -> Height {
+pub fn level_of(height: Height, travel: F64, along: Along) -> Level {
   height * siting.radians(along).cos() - travel * siting.radians(along).sin()
 }
 
@@ -97,11 +101,13 @@ pub fn contact(outline: [Span], step: F64, along: Along) -> Vector {
 }
 
 // How far above the ground a place on the drawing is.
-pub fn height_of(outline: [Span], place: Vector, step: F64, along: Along) -> Height {
+pub fn height_above_ground(outline: [Span], place: Vector, step: F64, along: Along) -> Height {
   (place - contact(outline, step, along)).dot(up_at(against_ground(step, along)))
 }
 
-pub fn Roll.height(self, step: F64) -> F64 { height_of(@outline, @center, step, @site.along) }
+pub fn Roll.height(self, step: F64) -> F64 {
+  height_above_ground(@outline, @center, step, @site.along)
+}
 
 // How tall the whole piece stands.
 pub fn Roll.stature(self, step: F64) -> F64 { @height(step) + @height(step + F64(upright)) }
@@ -121,7 +127,7 @@ pub fn Roll.lever(self, step: Int) -> F64 { rate(@levels, step) }
 // The same distance to the contact, but measured along the ground.
 pub fn Roll.setback(self, step: Int) -> F64 { rate(@heights, step) }
 
-fn rate(figures: [Height], step: Int) -> F64 {
+fn rate(figures: [F64], step: Int) -> F64 {
   at = step.floor_mod(steps)
   (figures[at + 1] - figures[at]) / step_radians
 }

@@ -10,7 +10,7 @@ import ./vector { Vector }
 pub const least_height = 300
 pub const most_height = 2600
 
-pub type Height = Int where least_height <= it <= most_height
+pub type WantedHeight = Int where least_height <= it <= most_height
 
 // `rounding` is a wall that's too thin in a growing piece, which an exact copy wouldn't have.
 pub type Misfit =
@@ -41,7 +41,7 @@ fn in_nanometers(millimeters: F64) -> Int {
 }
 
 // How tall the outline is as drawn, to the nearest millimeter.
-pub fn height_of(drawn: Design) -> Int { nearest(Frame(drawn.outline).height, nanometers) }
+pub fn drawn_height(drawn: Design) -> Int { nearest(Frame(drawn.outline).height, nanometers) }
 
 // A half goes away from 0, so that a piece that's the same on both sides stays so.
 fn nearest(amount: Int, divisor: Int) -> Int {
@@ -99,7 +99,7 @@ spec fn is_point_copy(made: Point, point: Point, frame: Frame, height: Int) -> B
 
 // The copy is rounded to come as near to the height as it can. If that leaves a growing piece with
 // a thin wall, its holes and weights are rounded a second time, away from their walls.
-pub fn resized(piece: Sculpture, height: Height) -> Sculpture fails Misfit {
+pub fn resized(piece: Sculpture, height: WantedHeight) -> Sculpture fails Misfit {
   claim if succeeds { is_resized(result.design, piece.design, height) }
 
   frame = Frame(piece.design.outline)
@@ -123,11 +123,11 @@ fn attempt_at(made: Design) -> Attempt {
 
 // A copy that fills the plate may be over its edge only by how it was rounded. So of the ways to
 // round it, this takes the nearest to the height that isn't refused for that.
-fn first_rounding(drawn: Design, frame: Frame, height: Height) -> Attempt fails Misfit {
+fn first_rounding(drawn: Design, frame: Frame, height: WantedHeight) -> Attempt fails Misfit {
   claim if fails :unsound(flaw) { flaw is :off_plate }
 
   var copies = biases.map(bias => scaled(drawn, frame, height, bias))
-  copies.sort_by(made => (height_of(made) - height).abs())
+  copies.sort_by(made => (drawn_height(made) - height).abs())
   for made in copies {
     attempt = attempt_at(made)
     if attempt is not :flawed(_, :off_plate) { return attempt }
@@ -137,13 +137,13 @@ fn first_rounding(drawn: Design, frame: Frame, height: Height) -> Attempt fails 
 }
 
 // Growing makes no wall thinner, so one that comes out too thin is down to rounding.
-fn is_from_rounding(flaw: Flaw, drawn: Design, height: Height) -> Bool {
-  height > height_of(drawn) and flaw is :weight_shows | :hole_breaks_out
+fn is_from_rounding(flaw: Flaw, drawn: Design, height: WantedHeight) -> Bool {
+  height > drawn_height(drawn) and flaw is :weight_shows | :hole_breaks_out
 }
 
 // Rounds a copy's holes and weights afresh, each away from whatever is nearest to it. They're all
 // judged against the copy as it was, so that a piece that's the same on both sides stays so.
-fn eased(made: Design, drawn: Design, frame: Frame, height: Height) -> Design {
+fn eased(made: Design, drawn: Design, frame: Frame, height: WantedHeight) -> Design {
   proved require is_copy(made, drawn, frame, height)
   claim is_copy(result, drawn, frame, height)
 
@@ -173,7 +173,7 @@ fn all_but<T: Copy>(items: [T], index: Int) -> List<T> { items[..index] + items[
 fn roomiest_point(
   point: Point,
   frame: Frame,
-  height: Height,
+  height: WantedHeight,
   edges: [Edge],
   weights: [Weight],
 ) -> Point {
@@ -192,13 +192,18 @@ fn roomiest_point(
 }
 
 // A whole millimeter would let a point on the middle go to one side.
-fn is_under_a_millimeter_out(made: Point, point: Point, frame: Frame, height: Height) -> Bool {
+fn is_under_a_millimeter_out(
+  made: Point,
+  point: Point,
+  frame: Frame,
+  height: WantedHeight,
+) -> Bool {
   x = i128(made.x * frame.height - (point.x * nanometers - frame.x) * height)
   y = i128(made.y * frame.height - (point.y * nanometers - frame.y) * height)
   x * x + y * y < i128(frame.height) * frame.height
 }
 
-fn scaled(drawn: Design, frame: Frame, height: Height, bias: Bias) -> Design {
+fn scaled(drawn: Design, frame: Frame, height: WantedHeight, bias: Bias) -> Design {
   claim if succeeds { is_copy(result, drawn, frame, height) }
   claim never fails :unsound(_)
 
@@ -210,18 +215,18 @@ fn scaled(drawn: Design, frame: Frame, height: Height, bias: Bias) -> Design {
   }
 }
 
-fn scaled_ring(knots: [Knot], frame: Frame, height: Height, bias: Bias) -> List<Knot> {
+fn scaled_ring(knots: [Knot], frame: Frame, height: WantedHeight, bias: Bias) -> List<Knot> {
   knots.map(knot => Knot { ..knot, at: scaled_point(knot.at, frame, height, bias) })
 }
 
-fn scaled_weight(weight: Weight, frame: Frame, height: Height) -> Weight {
+fn scaled_weight(weight: Weight, frame: Frame, height: WantedHeight) -> Weight {
   radius = nearest(weight.radius * nanometers * height, frame.height)
   if radius < design.least_radius { fail Misfit.weight_too_small }
   if radius > design.most_radius { fail Misfit.weight_too_large }
   Weight { ..weight, at: scaled_point(weight.at, frame, height, Bias {}), radius }
 }
 
-fn scaled_point(point: Point, frame: Frame, height: Height, bias: Bias) -> Point {
+fn scaled_point(point: Point, frame: Frame, height: WantedHeight, bias: Bias) -> Point {
   claim is_point_copy(result, point, frame, height)
 
   (across, up) = (point.x * nanometers - frame.x, point.y * nanometers - frame.y)

@@ -5,13 +5,15 @@ import ./samples { box, corner, mirrored, slab, smooth, weight_at }
 import ./sketches { sketch }
 import ./vector { Vector }
 
-fn at_height(drawn: Design, height: Height) -> Design { resized(Sculpture(drawn), height).design }
+fn at_height(drawn: Design, height: WantedHeight) -> Design {
+  resized(Sculpture(drawn), height).design
+}
 
 test "the height is the curve's, which may rise past its points" {
-  expect Preset.all.map(preset => height_of(preset.design())) == [1950, 2200, 2250, 1890, 2020]
+  expect Preset.all.map(preset => drawn_height(preset.design())) == [1950, 2200, 2250, 1890, 2020]
 
   // These four points are on a circle of radius 500.
-  expect height_of(Design {
+  expect drawn_height(Design {
     outline: [smooth(400, 300), smooth(-300, 400), smooth(-400, -300), smooth(300, -400)],
   }) == 1000
 }
@@ -39,7 +41,7 @@ test "an odd height is met, though each end falls on half a millimeter" {
 test "a starting shape comes out at just the height that's asked for" {
   set_time_limit(120s)
   piece = each(Preset.all).piece()
-  for height in 960..=2250 by 43 { expect height_of(resized(piece, height).design) == height }
+  for height in 960..=2250 by 43 { expect drawn_height(resized(piece, height).design) == height }
 }
 
 test "a piece that's the same on both sides stays so, wherever it's drawn" {
@@ -82,7 +84,7 @@ test "a piece may fill the plate, and no more" {
 }
 
 test "a curve that rounding would take over the plate's edge is rounded another way" {
-  expect height_of(at_height(sketch(108).design, 2600)) == 2600
+  expect drawn_height(at_height(sketch(108).design, 2600)) == 2600
 }
 
 test "a weight is never trimmed or padded to keep it within its limits" {
@@ -152,10 +154,10 @@ test "random pieces are resized as a plain model says" {
     }
 
     (new_low, new_high) = traced_box(made)
-    expect (new_high.y - new_low.y - F64(height_of(made))).abs() <= 0.51
-    expect (height_of(made) - height).abs() <= 1
+    expect (new_high.y - new_low.y - F64(drawn_height(made))).abs() <= 0.51
+    expect (drawn_height(made) - height).abs() <= 1
     resized_count += 1
-    if height_of(made) == height { exact_count += 1 }
+    if drawn_height(made) == height { exact_count += 1 }
   }
 
   expect resized_count >= 100 and exact_count >= resized_count - 2

@@ -1,10 +1,13 @@
 // What comes of typing a height: the piece at that height, or the reason why not.
-import ./scaling { Height, Misfit }
+import ./scaling { Misfit, WantedHeight }
 import ./sculpture { Sculpture }
 
-pub type Refusal = not_a_height | misfit(Height, Misfit) | rounding(Height, nearest: Int)
+pub type Untaken =
+  | not_a_height
+  | misfit(WantedHeight, Misfit)
+  | rounding(WantedHeight, nearest: Int)
 
-pub fn Refusal.reason(self) -> Text {
+pub fn Untaken.reason(self) -> Text {
   match self {
     :not_a_height => "The height has to be a whole number from 300 to 2,600 mm."
     :misfit(height, misfit) => "It can’t be {height.with_commas()} mm tall. {explain(misfit)}"
@@ -24,8 +27,8 @@ fn explain(misfit: Misfit) -> Text {
   }
 }
 
-pub fn apply(piece: Sculpture, typed: Str) -> Sculpture fails Refusal {
-  claim if whole_number(typed) == scaling.height_of(piece.design) {
+pub fn apply(piece: Sculpture, typed: Str) -> Sculpture fails Untaken {
+  claim if whole_number(typed) == scaling.drawn_height(piece.design) {
     succeeds and result.design == piece.design
   } else if succeeds {
     whole_number(typed) is some(number)
@@ -36,7 +39,7 @@ pub fn apply(piece: Sculpture, typed: Str) -> Sculpture fails Refusal {
   claim succeeds == (whole_number(typed) is some(number) and is_taken(piece, number))
 
   // A piece that's growing is never just told that a wall is too thin.
-  claim if fails :misfit(height, :unsound(flaw)) and height > scaling.height_of(piece.design) {
+  claim if fails :misfit(height, :unsound(flaw)) and height > scaling.drawn_height(piece.design) {
     flaw is not :weight_shows | :hole_breaks_out
   }
 
@@ -47,18 +50,18 @@ pub fn apply(piece: Sculpture, typed: Str) -> Sculpture fails Refusal {
     whole_number(typed) == height and is_nearest_taken(piece, height, nearest)
   }
 
-  number = whole_number(typed) else fail Refusal.not_a_height
-  if number == scaling.height_of(piece.design) { return piece }
-  height = Height.of(number) else fail Refusal.not_a_height
+  number = whole_number(typed) else fail Untaken.not_a_height
+  if number == scaling.drawn_height(piece.design) { return piece }
+  height = WantedHeight.of(number) else fail Untaken.not_a_height
   scaling.resized(piece, height) catch misfit {
-    if misfit is :rounding { fail Refusal.rounding(height, nearest_taken(piece, height)) }
-    fail Refusal.misfit(height, misfit)
+    if misfit is :rounding { fail Untaken.rounding(height, nearest_taken(piece, height)) }
+    fail Untaken.misfit(height, misfit)
   }
 }
 
 fn is_taken(piece: Sculpture, number: Int) -> Bool {
-  if number == scaling.height_of(piece.design) { return true }
-  _ = scaling.resized(piece, Height.of(number) else return false) catch _ { return false }
+  if number == scaling.drawn_height(piece.design) { return true }
+  _ = scaling.resized(piece, WantedHeight.of(number) else return false) catch _ { return false }
   true
 }
 
@@ -71,7 +74,7 @@ spec fn is_nearest_taken(piece: Sculpture, height: Int, nearest: Int) -> Bool {
 }
 
 // The piece's own height is taken, so the search ends there at the latest.
-fn nearest_taken(piece: Sculpture, refused: Height) -> Int {
+fn nearest_taken(piece: Sculpture, refused: WantedHeight) -> Int {
   proved require not is_taken(piece, refused)
   claim is_nearest_taken(piece, refused, result)
 

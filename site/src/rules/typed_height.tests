@@ -4,14 +4,14 @@ import ./samples { box, slab, weight_at }
 import ./sketches { tight_sketch }
 
 fn reason_for(drawn: Design, typed: Str) -> Text? {
-  _ = apply(Sculpture(drawn), typed) catch Refusal(refused) { return refused.reason() }
+  _ = apply(Sculpture(drawn), typed) catch Untaken(refused) { return refused.reason() }
   none
 }
 
 test "a height is read with or without its comma, up to each limit" {
   (typed, height): (Text, Int) =
     each(("1200", 1200), ("1,200", 1200), (" 1,200 ", 1200), ("300", 300), ("2,600", 2600))
-  expect scaling.height_of(apply(Sculpture(slab()), typed).design) == height
+  expect scaling.drawn_height(apply(Sculpture(slab()), typed).design) == height
 }
 
 test "anything else is refused" {
@@ -73,7 +73,7 @@ test "a piece grows though its ballast is right against the wall" {
 
   (drawn, height) = each((ballasted_tern(), 2000), (moon, 1930))
   expect reason_for(drawn, "{height}") == none
-  expect scaling.height_of(apply(Sculpture(drawn), "{height}").design) == height
+  expect scaling.drawn_height(apply(Sculpture(drawn), "{height}").design) == height
 }
 
 test "but it still can't shrink" {
@@ -85,7 +85,7 @@ test "but it still can't shrink" {
 // the nearest that's taken. Returns how many those were.
 fn check_growth(drawn: Design, tallest: Int) -> Int {
   var count = 0
-  for height in scaling.height_of(drawn) + 1..=tallest {
+  for height in scaling.drawn_height(drawn) + 1..=tallest {
     reason = reason_for(drawn, "{height}") else continue
     if ["plate", "300 to 2,600", "over 1,000 mm"].any(limit => reason.contains(limit)) { continue }
     var nearest = height + 1
@@ -116,5 +116,5 @@ test "each greater height of the ballasted tern is taken, or else the nearest th
 test "so it is with any piece whose holes and weights are right against their walls" {
   set_time_limit(120s)
   drawn = tight_sketch(each(0..30)).design
-  _ = check_growth(drawn, scaling.height_of(drawn) + 25)
+  _ = check_growth(drawn, scaling.drawn_height(drawn) + 25)
 }

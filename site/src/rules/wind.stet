@@ -19,7 +19,8 @@ fn is_enough(gust: Int, sail: F64, hold: F64) -> Bool {
 // The face's square meters, times the millimeters from the ground to its middle. A sliver whose
 // curve crosses itself might seem to have its middle underground, and some gust has to fell it too.
 fn sail(roll: Roll, pose: Pose) -> F64 {
-  height = rolling.height_of(roll.outline, roll.face.center(), F64(pose.step), roll.site.along)
+  height =
+    rolling.height_above_ground(roll.outline, roll.face.center(), F64(pose.step), roll.site.along)
   (roll.face.area / 1e6 * height).abs()
 }
 

@@ -49,7 +49,8 @@ pub fn run(chosen: Action) {
     }
     (:remove, some(part)) => studio.change(editing.without(drawn, part), none)
     (:move(shift), some(part)) => studio.change(editing.moved(drawn, part, shift), part)
-    (:resize(factor), some(part)) => studio.change(editing.resized(drawn, part, factor), part)
+    (:resize(factor), some(part)) =>
+      studio.change(editing.with_part_scaled(drawn, part, factor), part)
     (_, none) => {}
   }
 }

@@ -7,7 +7,7 @@ import ./studio
 // This has been typed, and not yet entered.
 pub var draft: Text? = none
 
-pub live shown = scaling.height_of(studio.piece.design).with_commas()
+pub live shown = scaling.drawn_height(studio.piece.design).with_commas()
 
 pub fn set_draft(typed: Text?) { @draft = typed }
 

@@ -1,6 +1,5 @@
-// The true height of the center of mass through one turn, so a slope's downhill end is lower. Dips
-// are resting poses, and crests are tipping points. The chart is also a slider that rolls the
-// piece.
+// The level of the center of mass through one turn, so a slope's downhill end is lower. Dips are
+// resting poses, and crests are tipping points. The chart is also a slider that rolls the piece.
 import ../rules/figures
 import ../rules/rocking
 import ../rules/rolling { steps }
@@ -16,8 +15,8 @@ live step_in_turn = sway.step.floor_mod(F64(steps))
 // Places on the plot are percentages of its width and height.
 fn across(step: F64) -> F64 { (100.0 * step / F64(steps)).round_to(2) }
 
-fn down(height: F64) -> F64 {
-  (86.0 - 72.0 * (height - @lowest) / max(@highest - @lowest, 1.0)).round_to(2)
+fn down(level: F64) -> F64 {
+  (86.0 - 72.0 * (level - @lowest) / max(@highest - @lowest, 1.0)).round_to(2)
 }
 
 pub view Chart() {

@@ -31,6 +31,6 @@ fn standing(drawn: Design, step: F64) -> Text {
   outline = curve.spans(drawn.outline)
   box = curve.bounds(outline)
   scale = 3000.0 / box.size().length()
-  "scale({scale} {-scale}) translate(0 {rolling.height_of(outline, box.middle(), step, 0)})"
+  "scale({scale} {-scale}) translate(0 {rolling.height_above_ground(outline, box.middle(), step, 0)})"
     + " rotate({-rolling.lean_at(step)}) translate({figures.pair(-box.middle())})"
 }
