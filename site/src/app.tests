@@ -1,6 +1,6 @@
 import json
 import test_tabs { BrowserTab, css }
-import ./browsing { lean, open_with, point_to, press_on, saved_design, text_of }
+import ./browsing { lean, mouse, on_board, open_with, saved_design, text_of }
 import ./rules/samples { slab, weight_at }
 
 with test_tabs
@@ -62,10 +62,10 @@ test "no number on the page can be parted from its unit, whatever the width" {
   set_time_limit(120s)
   tab = open_with(Design { ..slab(), weights: List.filled_by(5, i => weight_at(0, -100 * i, 20)) })
   tab.type("Wanted lean", "20")
-  press_on(tab, 0, 0)
-  point_to(tab, 490, 0)
+  mouse.press(tab, on_board(tab, 0, 0))
+  mouse.move(tab, on_board(tab, 490, 0))
   expect tab.is_visible(css("#refusal")) and loose_figures(tab) == []
-  tab.pointer_up()
+  mouse.lift(tab)
   tab.type("Wanted lean", "3")
   for preset in Preset.all {
     tab.click(preset.label)

@@ -1,6 +1,6 @@
 // Steps that the page tests share.
 import json
-import test_tabs { BrowserTab, css, open_blank_tab }
+import test_tabs { BoundingBox, BrowserTab, css, open_blank_tab }
 import ./rules/design { Design }
 import ./rules/siting { Site }
 import ./rules/vector { Vector }
@@ -25,28 +25,18 @@ pub fn saved_design(tab: BrowserTab) -> Design {
 pub fn text_of(tab: BrowserTab, selector: Str) -> Text { tab.texts(css(selector)).join(" | ") }
 pub fn lean(tab: BrowserTab) -> Text { text_of(tab, "#lean-now") }
 
-// A test points at an SVG in its own units, which on the board are millimeters with y going down.
-pub fn point_to(tab: BrowserTab, x: Int, y: Int) { tab.point_at(css("#board"), F64(x), F64(-y)) }
+// The board is 3,160 mm wide, with the plate's middle in its own.
+pub fn millimeters_per_pixel(board: BoundingBox) -> F64 { 3160.0 / board.width }
 
-pub fn press_on(tab: BrowserTab, x: Int, y: Int) {
-  point_to(tab, x, y)
-  tab.pointer_down()
-}
+// These two give where something is now, in pixels from the window's top left corner.
+pub fn middle_of(tab: BrowserTab, target: Str) -> Vector { middle(tab.bounding_box(target)) }
 
-pub fn drop_on(tab: BrowserTab, x: Int, y: Int) {
-  point_to(tab, x, y)
-  tab.pointer_up()
-}
-
-// Where a place on the board is now, in pixels from the window's top left corner.
-pub fn in_window(tab: BrowserTab, x: Int, y: Int) -> Vector {
+pub fn on_board(tab: BrowserTab, x: Int, y: Int) -> Vector {
   board = tab.bounding_box(css("#board"))
-  Vector { x: board.x, y: board.y }
-    + Vector { x: F64(x + 1580), y: F64(1380 - y) } * board.width / 3160.0
+  middle(board) + Vector { x: F64(x), y: F64(-y) } / millimeters_per_pixel(board)
 }
 
-pub fn middle_of(tab: BrowserTab, target: Str) -> Vector {
-  box = tab.bounding_box(target)
+fn middle(box: BoundingBox) -> Vector {
   Vector { x: box.x + box.width / 2.0, y: box.y + box.height / 2.0 }
 }
 
@@ -57,8 +47,12 @@ pub fn scroll_to(tab: BrowserTab, target: Str, y: Int) {
   tab.scroll_by(target, 0.0, (middle_of(tab, target).y - F64(y)).round())
 }
 
-// A finger or a mouse. It goes to places in the window, so it doesn't follow a board that moves.
-pub type Hand = finger | mouse
+// A hand goes to places in the window, so it doesn't follow a board that moves.
+pub type Hand = mouse | finger(Int)
+
+pub const mouse = Hand.mouse
+pub const finger = Hand.finger(1)
+pub const second_finger = Hand.finger(2)
 
 fn on_page(tab: BrowserTab, at: Vector) -> Vector {
   page = tab.bounding_box(css("body"))
@@ -67,16 +61,28 @@ fn on_page(tab: BrowserTab, at: Vector) -> Vector {
 
 pub fn Hand.press(self, tab: BrowserTab, at: Vector) {
   Vector { x, y } = on_page(tab, at)
-  if self == :finger { return tab.finger_down(css("body"), x, y) }
+  if self is :finger(number) { return tab.finger_down(css("body"), x, y, finger: number) }
   tab.point_at(css("body"), x, y)
   tab.pointer_down()
 }
 
 pub fn Hand.move(self, tab: BrowserTab, to: Vector) {
   Vector { x, y } = on_page(tab, to)
-  if self == :finger { tab.finger_move(css("body"), x, y) } else { tab.point_at(css("body"), x, y) }
+  if self is :finger(number) { return tab.finger_move(css("body"), x, y, finger: number) }
+  tab.point_at(css("body"), x, y)
 }
 
 pub fn Hand.lift(self, tab: BrowserTab) {
-  if self == :finger { tab.finger_up() } else { tab.pointer_up() }
+  if self is :finger(number) { tab.finger_up(finger: number) } else { tab.pointer_up() }
+}
+
+pub fn Hand.click(self, tab: BrowserTab, at: Vector) {
+  @press(tab, at)
+  @lift(tab)
+}
+
+pub fn Hand.drag(self, tab: BrowserTab, from: Vector, to: Vector) {
+  @press(tab, from)
+  @move(tab, to)
+  @lift(tab)
 }

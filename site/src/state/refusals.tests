@@ -1,5 +1,5 @@
 import test_tabs { BrowserTab, css }
-import ../browsing { open_with, point_to, press_on, saved_design, text_of }
+import ../browsing { finger, mouse, on_board, open_with, saved_design, text_of }
 import ../rules/presets { Preset }
 import ../rules/samples { box, smooth, weight_at }
 
@@ -18,28 +18,25 @@ fn tern_refused_2400() -> BrowserTab {
   tab
 }
 
-fn click_bare_paper(tab: BrowserTab) {
-  press_on(tab, -1400, -1200)
-  tab.pointer_up()
-}
+fn click_bare_paper(tab: BrowserTab) { mouse.click(tab, on_board(tab, -1400, -1200)) }
 
 test "a height's reason outlasts a press on a point, and goes for good when the point moves" {
   tab = tern_refused_2400()
-  press_on(tab, 690, 790)
+  mouse.press(tab, on_board(tab, 690, 790))
   expect reason(tab) == too_wide
-  point_to(tab, 690, 850)
+  mouse.move(tab, on_board(tab, 690, 850))
   expect reason(tab) == ""
-  tab.pointer_up()
+  mouse.lift(tab)
   expect reason(tab) == "" and saved_design(tab).outline[6] == smooth(690, 850)
 }
 
 test "a refused drag's reason takes the place of a height's, and goes when the pointer lifts" {
   tab = tern_refused_2400()
-  press_on(tab, -250, -660)
-  point_to(tab, -250, -900)
+  mouse.press(tab, on_board(tab, -250, -660))
+  mouse.move(tab, on_board(tab, -250, -900))
   expect reason(tab) == "A weight needs 20 mm of steel all round it."
   expect tab.attribute(css(".refused circle"), "cy") == "-900"
-  tab.pointer_up()
+  mouse.lift(tab)
   expect reason(tab) == "" and tab.count(css(".refused")) == 0
   expect saved_design(tab) == Preset.tern.design() and tab.is_disabled("Undo")
 }
@@ -61,7 +58,7 @@ test "a click on bare paper clears a button's reason, unless it was given with a
 
 test "a touch that's canceled clears its reason, even if it took hold of nothing" {
   tab = open_with(Design { outline: box(-35, -1250, 35, 1250) })
-  tab.finger_down(css("#board"), 0.0, -1250.0)
+  finger.press(tab, on_board(tab, 0, 1250))
   expect reason(tab) == "Those two points would be too close together."
   tab.cancel_touch()
   expect reason(tab) == ""

@@ -2,7 +2,7 @@ import json
 import random
 import test_tabs { BrowserTab, css }
 import ../browsing {
-  Hand, drop_on, in_window, open_with, point_to, press_on, saved_design, text_of,
+  finger, millimeters_per_pixel, mouse, on_board, open_with, saved_design, second_finger, text_of,
 }
 import ../rules/design { Design }
 import ../rules/plane { Point }
@@ -14,9 +14,10 @@ with test_tabs
 
 test "a corner is pulled, as one step that can be undone and redone" {
   tab = open_with(slab())
-  press_on(tab, 500, 1000)
-  point_to(tab, 700, 900)
-  drop_on(tab, 1000, 1000)
+  mouse.press(tab, on_board(tab, 500, 1000))
+  mouse.move(tab, on_board(tab, 700, 900))
+  mouse.move(tab, on_board(tab, 1000, 1000))
+  mouse.lift(tab)
   expect saved_design(tab).outline[2] == corner(1000, 1000)
 
   // The pull adds a triangle of 0.5 m², whose center is at (667, 333), to the slab's 2 m².
@@ -29,34 +30,30 @@ test "a corner is pulled, as one step that can be undone and redone" {
 
 test "a new point is pulled out of an edge, and a hole is moved and then reshaped" {
   tab = open_with(Design { ..slab(), holes: [box(-200, 0, 200, 400)] })
-  press_on(tab, 0, -1000)
-  drop_on(tab, 0, -1100)
+  mouse.drag(tab, on_board(tab, 0, -1000), on_board(tab, 0, -1100))
   expect saved_design(tab).outline[1] == smooth(0, -1100)
-  press_on(tab, 0, 200)
-  drop_on(tab, 100, 300)
+  mouse.drag(tab, on_board(tab, 0, 200), on_board(tab, 100, 300))
   expect saved_design(tab).holes == [box(-100, 100, 300, 500)]
-  press_on(tab, -100, 500)
-  drop_on(tab, -300, 800)
+  mouse.drag(tab, on_board(tab, -100, 500), on_board(tab, -300, 800))
   expect saved_design(tab).holes[0][3] == corner(-300, 800)
 }
 
 test "a weight that's dragged out of the steel stays where it last fitted" {
   tab = open_with(Design { ..slab(), weights: [weight_at(0, -500, 100)] })
-  press_on(tab, 0, -500)
-  point_to(tab, 300, -500)
-  point_to(tab, 450, -500)
+  mouse.press(tab, on_board(tab, 0, -500))
+  mouse.move(tab, on_board(tab, 300, -500))
+  mouse.move(tab, on_board(tab, 450, -500))
   expect text_of(tab, "#refusal") == "A weight needs 20 mm of steel all round it."
-  tab.pointer_up()
+  mouse.lift(tab)
   expect saved_design(tab).weights == [weight_at(300, -500, 100)]
   expect tab.count(css("#refusal")) == 0
 }
 
 test "a second finger is ignored, and a canceled touch puts everything back" {
   tab = open_with(slab())
-  tab.finger_down(css("#board"), 500.0, -1000.0)
-  tab.finger_down(css("#board"), 20.0, 20.0, finger: 2)
-  tab.finger_up(finger: 2)
-  tab.finger_move(css("#board"), 1000.0, -1000.0)
+  finger.press(tab, on_board(tab, 500, 1000))
+  second_finger.click(tab, on_board(tab, 20, -20))
+  finger.move(tab, on_board(tab, 1000, 1000))
   expect tab.texts(css(".summary dd"))[0] == "1.50 × 2.00 m"
   tab.cancel_touch()
   expect tab.texts(css(".summary dd"))[0] == "1.00 × 2.00 m" and tab.is_disabled("Undo")
@@ -64,10 +61,11 @@ test "a second finger is ignored, and a canceled touch puts everything back" {
 
 test "another tab's save ends a drag, and isn't overwritten by it" {
   tab = open_with(slab())
-  press_on(tab, 500, 1000)
-  point_to(tab, 700, 900)
+  mouse.press(tab, on_board(tab, 500, 1000))
+  mouse.move(tab, on_board(tab, 700, 900))
   tab.store(:local, "design", json.encode(half_disc()))
-  drop_on(tab, 800, 900)
+  mouse.move(tab, on_board(tab, 800, 900))
+  mouse.lift(tab)
   expect saved_design(tab) == half_disc() and tab.is_disabled("Undo")
 }
 
@@ -110,15 +108,15 @@ fn selected_y(tab: BrowserTab) -> Int {
 
 test "in one column, the board keeps still while the tern's head is pulled until it falls" {
   set_time_limit(120s)
-  (hand, wide, tall): (Hand, Int, Int) = each((:finger, 820, 1180), (:mouse, 950, 1080))
+  (hand, wide, tall) = each((finger, 820, 1180), (mouse, 950, 1080))
   tab = open_with(Preset.tern.design())
   tab.resize(wide, tall)
-  (board, head) = (tab.bounding_box(css("#board")), in_window(tab, 690, 790))
+  (board, head) = (tab.bounding_box(css("#board")), on_board(tab, 690, 790))
   hand.press(tab, head)
   var last_y = selected_y(tab)
 
   // A finger makes eight moves on its way to each place.
-  stride = if hand == :finger { 5 } else { 1 }
+  stride = if hand == finger { 5 } else { 1 }
   for pixels in stride..=100 by stride {
     hand.move(tab, head - Vector { y: F64(pixels) })
     expect tab.bounding_box(css("#board")) == board and selected_y(tab) >= last_y
@@ -127,13 +125,13 @@ test "in one column, the board keeps still while the tern's head is pulled until
 
   expect text_of(tab, ".poor #verdict strong") == "It won’t stand up."
   hand.lift(tab)
-  under_hand = Vector { x: 690.0, y: 790.0 + 100.0 * 3160.0 / board.width }
+  under_hand = Vector { x: 690.0, y: 790.0 + 100.0 * millimeters_per_pixel(board) }
   expect (Vector.from(saved_design(tab).outline[6].at) - under_hand).length() <= 5.0
 }
 
 // Whether a place on the board can be reached without scrolling.
 fn is_in_reach(tab: BrowserTab, at: Point, window_height: Int) -> Bool {
-  0.0 < in_window(tab, at.x, at.y).y < F64(window_height)
+  0.0 < on_board(tab, at.x, at.y).y < F64(window_height)
 }
 
 test "in any window, however it's scrolled, a dragged point stays under the pointer on a still board" {
@@ -159,17 +157,17 @@ test "in any window, however it's scrolled, a dragged point stays under the poin
     board = tab.bounding_box(css("#board"))
     shown = drawn.outline.filter(knot => is_in_reach(tab, knot.at, tall))
     held = shown[rng.below(shown.size)].at
-    Hand.mouse.press(tab, in_window(tab, held.x, held.y))
+    mouse.press(tab, on_board(tab, held.x, held.y))
     for _ in 0..12 {
       to = Point { x: held.x + rng.between(-500, 500), y: rng.between(-1300, 1300) }
       if not is_in_reach(tab, to, tall) { continue }
-      Hand.mouse.move(tab, in_window(tab, to.x, to.y))
+      mouse.move(tab, on_board(tab, to.x, to.y))
       expect tab.bounding_box(css("#board")) == board
       expect tab.is_visible(css("#refusal")) or (selected_y(tab) - to.y).abs() <= 10
     }
 
     verdict = text_of(tab, "#verdict")
-    Hand.mouse.lift(tab)
+    mouse.lift(tab)
     expect text_of(tab, "#verdict") == verdict
     tab.close()
   }

@@ -1,8 +1,6 @@
 import json
 import test_tabs { BrowserTab, becomes_true, css }
-import ../browsing {
-  Hand, drop_on, in_window, middle_of, open_with, point_to, press_on, saved_design, text_of,
-}
+import ../browsing { finger, middle_of, mouse, on_board, open_with, saved_design, text_of }
 import ../rules/design { Design }
 import ../rules/presets { Preset }
 import ../rules/samples { box, corner, post, smooth, weight_at }
@@ -63,12 +61,7 @@ test "a slab stays put at its own height, and another is one step for Undo and R
 test "leaving the field enters the height, whether by Tab or by a press on the board" {
   tab = open_with(low_slab())
   tab.type("Height", "1000")
-  if each(true, false) {
-    tab.press("tab")
-  } else {
-    press_on(tab, -1200, -1000)
-    tab.pointer_up()
-  }
+  if each(true, false) { tab.press("tab") } else { mouse.click(tab, on_board(tab, -1200, -1000)) }
 
   expect saved_design(tab) == grown_slab()
   tab.click("Undo")
@@ -81,8 +74,7 @@ test "a click on a + enters the height, and adds no point" {
   tab = open_with(Preset.tern.design())
   for typed in ["2400", "2200"] {
     tab.type("Height", typed)
-    press_on(tab, 340, -891)
-    tab.pointer_up()
+    mouse.click(tab, on_board(tab, 340, -891))
     if typed == "2400" {
       expect saved_design(tab) == Preset.tern.design() and tab.is_disabled("Undo")
       expect text_of(tab, "#refusal").contains("3.2 m wide")
@@ -97,14 +89,10 @@ test "a click on a + enters the height, and adds no point" {
 test "a finger that drags a point enters the height, and moves nothing until its next drag" {
   tab = open_with(Preset.tern.design())
   tab.type("Height", "2200")
-  tab.finger_down(css("#board"), 690.0, -790.0)
-  tab.finger_move(css("#board"), 690.0, -900.0)
-  tab.finger_up()
+  finger.drag(tab, on_board(tab, 690, 790), on_board(tab, 690, 900))
   expect saved_design(tab) == grown_tern()
   head = grown_tern().outline[6].at
-  tab.finger_down(css("#board"), F64(head.x), F64(-head.y))
-  tab.finger_move(css("#board"), F64(head.x), -1000.0)
-  tab.finger_up()
+  finger.drag(tab, on_board(tab, head.x, head.y), on_board(tab, head.x, 1000))
   expect saved_design(tab).outline[6].at.y == 1000
 }
 
@@ -119,21 +107,16 @@ fn undo_all(tab: BrowserTab) -> List<Design> {
   undone
 }
 
-fn pull(tab: BrowserTab, hand: Hand, from: Vector, pixels: F64) {
-  hand.press(tab, from)
-  if pixels > 0.0 { hand.move(tab, from + Vector { x: pixels }) }
-  hand.lift(tab)
-}
-
 test "wherever the board is pressed or pulled, a typed height is taken or refused, and that's all" {
   set_time_limit(120s)
-  (hand, typed) = (each(Hand.all), each("2200", "2400"))
+  (hand, typed) = (each(mouse, finger), each("2200", "2400"))
   tab = open_with(Preset.tern.design())
 
   // These are a +, a point, the weight, a hole and bare paper.
   for (x, y) in [(340, -891), (690, 790), (-250, -660), (-150, 150), (-1400, -1200)] {
     tab.type("Height", typed)
-    pull(tab, hand, in_window(tab, x, y), 20.0)
+    at = on_board(tab, x, y)
+    hand.drag(tab, at, at + Vector { x: 20.0 })
     expect text_of(tab, "#refusal").contains("3.2 m wide") == (typed == "2400")
     expect undo_all(tab) == if typed == "2200" { [grown_tern()] } else { [] }
     tab.press("escape")
@@ -142,14 +125,20 @@ test "wherever the board is pressed or pulled, a typed height is taken or refuse
 
 test "whatever else is used next, a typed height is taken first, or its refusal is left to be read" {
   set_time_limit(120s)
-  (hand, typed) = (each(Hand.all), each("2200", "2400"))
+  (hand, typed) = (each(mouse, finger), each("2200", "2400"))
   tab = open_with(Preset.tern.design())
   tapped: List<Text> = ["Cut a hole", "Smaller", "Moon", "Nudge left", css("h1")]
   pulled: List<Text> = [css("#park"), "Roll the sculpture", "Strongest gust"]
   for target in tapped + pulled {
     tab.focus("Weight 1")
     tab.type("Height", typed)
-    pull(tab, hand, middle_of(tab, target), if pulled.has(target) { 30.0 } else { 0.0 })
+    at = middle_of(tab, target)
+    if pulled.has(target) {
+      hand.drag(tab, at, at + Vector { x: 30.0 })
+    } else {
+      hand.click(tab, at)
+    }
+
     expect text_of(tab, "#refusal").contains("3.2 m wide") == (typed == "2400")
     expect (undo_all(tab).last() == grown_tern()) == (typed == "2200")
     tab.press("escape")
@@ -176,9 +165,7 @@ test "a tap in the field, or a swipe that scrolls the page, leaves her typing as
   tab.type("Height", "22")
   tab.tap("Height")
   verdict = middle_of(tab, css("#verdict"))
-  Hand.finger.press(tab, verdict)
-  Hand.finger.move(tab, verdict - Vector { y: 100.0 })
-  Hand.finger.lift(tab)
+  finger.drag(tab, verdict, verdict - Vector { y: 100.0 })
   expect middle_of(tab, css("#verdict")).y < verdict.y
   expect tab.value("Height") == "22" and text_of(tab, "#refusal") == ""
 }
@@ -196,8 +183,7 @@ test "the figure that's shown, typed again, doesn't cost her the next drag" {
   tab = open_with(post(400))
   tab.type("Height", "2,000")
   tab.press(each("tab", "enter"))
-  press_on(tab, 150, 1000)
-  drop_on(tab, 150, 1100)
+  mouse.drag(tab, on_board(tab, 150, 1000), on_board(tab, 150, 1100))
   expect tab.value("Height") == "2,100"
 }
 
@@ -290,10 +276,11 @@ test "Escape puts the old figure back, and leaving then enters nothing" {
 
 test "a post's height follows a drag and Undo, and at half its size it could be tipped" {
   tab = open_with(post(400))
-  press_on(tab, 150, 1000)
-  point_to(tab, 150, 1050)
+  mouse.press(tab, on_board(tab, 150, 1000))
+  mouse.move(tab, on_board(tab, 150, 1050))
   expect tab.value("Height") == "2,050"
-  drop_on(tab, 150, 1100)
+  mouse.move(tab, on_board(tab, 150, 1100))
+  mouse.lift(tab)
   expect tab.value("Height") == "2,100"
   tab.click("Undo")
   expect tab.value("Height") == "2,000"
@@ -354,8 +341,7 @@ test "a refusal can still be read when the field was left for the board" {
 
   // With nothing to undo, Tab goes to a part. The presses are on bare paper, and on a point.
   if each(none, some((-1400, -1200)), some((0, -950))) is some((x, y)) {
-    press_on(tab, x, y)
-    tab.pointer_up()
+    mouse.click(tab, on_board(tab, x, y))
   } else {
     tab.press("tab")
   }

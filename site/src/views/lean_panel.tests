@@ -1,6 +1,8 @@
 import math { pi }
 import test_tabs { css, wait }
-import ../browsing { lean, open_with, point_to, press_on, saved_design, text_of }
+import ../browsing {
+  lean, middle_of, millimeters_per_pixel, mouse, on_board, open_with, saved_design, text_of,
+}
 import ../rules/design { Design }
 import ../rules/plain
 import ../rules/plane { Point }
@@ -51,10 +53,8 @@ test "on the screen, the plate, its weights and the ballast are the right way up
   tab.type("Wanted lean", "4")
   board = tab.bounding_box(css("#board"))
   drawn = [".steel", ".weight", ".suggested"].map(mark => {
-    spot = tab.bounding_box(css("#board {mark}"))
-    x = spot.x + spot.width / 2.0 - (board.x + board.width / 2.0)
-    y = board.y + board.height / 2.0 - (spot.y + spot.height / 2.0)
-    (Vector { x, y } * (3160.0 / board.width)).rounded()
+    offset = middle_of(tab, css("#board {mark}")) - middle_of(tab, css("#board"))
+    (Vector { x: offset.x, y: -offset.y } * millimeters_per_pixel(board)).rounded()
   })
 
   tab.click("Add the ballast")
@@ -79,12 +79,12 @@ test "a suggestion is put away during a drag, and is back when that's canceled" 
   tab.click("Suggest ballast")
   offer = "Put 150 kg of tungsten in 1 pocket, 280 mm across, where the board shows gold."
   expect text_of(tab, "#advice") == offer
-  press_on(tab, 690, 790)
-  point_to(tab, 690, 850)
+  mouse.press(tab, on_board(tab, 690, 790))
+  mouse.move(tab, on_board(tab, 690, 850))
   expect text_of(tab, "#advice") == "Let go to see the ballast for this shape."
   expect tab.count(css(".suggested")) == 0
   tab.press("escape")
-  tab.pointer_up()
+  mouse.lift(tab)
   expect text_of(tab, "#advice") == offer and tab.attribute(css(".suggested"), "r") == "140"
 }
 

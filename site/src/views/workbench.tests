@@ -1,6 +1,6 @@
 import test_tabs { BrowserTab, css, wait }
 import ../browsing {
-  Hand, drop_on, middle_of, open_with, point_to, press_on, saved_design, scroll_to, text_of,
+  finger, middle_of, mouse, on_board, open_with, saved_design, scroll_to, text_of,
 }
 import ../rules/design { Design }
 import ../rules/presets { Preset }
@@ -59,10 +59,11 @@ test "points are moved and removed by keys, but three must be left" {
 
 test "Escape or Undo in the middle of a drag puts the shape back for good" {
   tab = open_with(slab())
-  press_on(tab, -500, 0)
-  point_to(tab, -700, 0)
+  mouse.press(tab, on_board(tab, -500, 0))
+  mouse.move(tab, on_board(tab, -700, 0))
   tab.press(each("escape", "ctrl+z"))
-  drop_on(tab, -800, 0)
+  mouse.move(tab, on_board(tab, -800, 0))
+  mouse.lift(tab)
   expect saved_design(tab) == slab()
   expect text_of(tab, ".summary dd").starts_with("1.00 × 2.00 m")
 }
@@ -135,18 +136,10 @@ test "whatever a click on a part and then on a tool does, the keys do too" {
   by_keys = saved_design(tab)
   expect by_keys != pierced()
   tab.click("Undo")
-  for (x, y) in presses {
-    press_on(tab, x, y)
-    tab.pointer_up()
-  }
+  for (x, y) in presses { mouse.click(tab, on_board(tab, x, y)) }
 
   tab.click(tool)
   expect saved_design(tab) == by_keys
-}
-
-fn use(tab: BrowserTab, hand: Hand, control: Str) {
-  hand.press(tab, middle_of(tab, control))
-  hand.lift(tab)
 }
 
 fn expect_reason_in_sight(tab: BrowserTab, window: (Int, Int), control: Str) {
@@ -157,13 +150,13 @@ fn expect_reason_in_sight(tab: BrowserTab, window: (Int, Int), control: Str) {
 }
 
 test "in a short window, the reason that a weight can't be larger is in sight" {
-  (hand, window): (Hand, (Int, Int)) = each((:finger, (844, 390)), (:mouse, (900, 700)))
+  (hand, window) = each((finger, (844, 390)), (mouse, (900, 700)))
   tab = open_with(Preset.tern.design())
   tab.resize(window.0, window.1)
   scroll_to(tab, css("#part-tools"), window.1 - 40)
-  use(tab, hand, "Weight 1")
+  hand.click(tab, middle_of(tab, "Weight 1"))
   larger = tab.bounding_box("Larger")
-  for _ in 0..3 { use(tab, hand, "Larger") }
+  for _ in 0..3 { hand.click(tab, middle_of(tab, "Larger")) }
   expect text_of(tab, "#selected").ends_with("412 mm across")
   expect text_of(tab, "#refusal") == "A weight needs 20 mm of steel all round it."
   expect_reason_in_sight(tab, window, "Larger")
@@ -179,11 +172,11 @@ type Attempt = click | arrow | drag | height | file
 
 fn Attempt.make(self, tab: BrowserTab, control: Str) {
   match self {
-    :click => use(tab, :mouse, control)
+    :click => mouse.click(tab, middle_of(tab, control))
     :arrow => tab.press_in(control, "right")
     :drag => {
-      Hand.mouse.press(tab, middle_of(tab, control))
-      Hand.mouse.move(tab, middle_of(tab, control) + Vector { x: 30.0 })
+      mouse.press(tab, middle_of(tab, control))
+      mouse.move(tab, middle_of(tab, control) + Vector { x: 30.0 })
     }
     :height => {
       tab.type(control, "tall")
@@ -220,7 +213,7 @@ test "any reason is in the window and clear of its control, wherever that is, an
       attempt.make(tab, control)
       expect_reason_in_sight(tab, window, control)
       expect (tab.bounding_box(control).y - before.y).abs() < 1.0
-      if attempt == :drag { tab.pointer_up() }
+      if attempt == :drag { mouse.lift(tab) }
     }
 
     tab.press("escape")
@@ -238,7 +231,7 @@ test "a height's reason is in sight wherever she has gone from the field" {
     tab.press("tab")
   } else {
     scroll_to(tab, next, 20)
-    use(tab, :mouse, next)
+    mouse.click(tab, middle_of(tab, next))
   }
 
   wait(200ms)
@@ -247,7 +240,7 @@ test "a height's reason is in sight wherever she has gone from the field" {
 
 test "the reason that a + adds no point is clear of that +" {
   tab = open_with(Design { outline: box(-35, -1250, 35, 1250) })
-  press_on(tab, 0, 1250)
+  mouse.press(tab, on_board(tab, 0, 1250))
   expect text_of(tab, "#refusal") == "Those two points would be too close together."
   expect not tab.bounding_box(css("#refusal")).overlaps(tab.bounding_boxes(css(".bud"))[2])
 }
