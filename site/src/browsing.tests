@@ -25,6 +25,22 @@ pub fn saved_design(tab: BrowserTab) -> Design {
 pub fn text_of(tab: BrowserTab, selector: Str) -> Text { tab.texts(css(selector)).join(" | ") }
 pub fn lean(tab: BrowserTab) -> Text { text_of(tab, "#lean-now") }
 
+// The summary's figure that has this name, such as "Mass".
+pub fn figure(tab: BrowserTab, name: Str) -> Text {
+  place = tab.texts(css(".summary dt")).find(name) else panic("the summary has no {name}")
+  tab.texts(css(".summary dd"))[place]
+}
+
+pub fn enter_height(tab: BrowserTab, typed: Str) {
+  tab.type("Height", typed)
+  tab.press("enter")
+}
+
+pub fn open_file(tab: BrowserTab, contents: [u8]) {
+  tab.add_file("chosen.json", "application/json", contents)
+  tab.type("Open design", "chosen.json")
+}
+
 // The board is 3,160 mm wide, with the plate's middle in its own.
 pub fn millimeters_per_pixel(board: BoundingBox) -> F64 { 3160.0 / board.width }
 

@@ -1,5 +1,5 @@
 import test_tabs { BrowserTab, css }
-import ../browsing { finger, mouse, on_board, open_with, saved_design, text_of }
+import ../browsing { enter_height, finger, mouse, on_board, open_with, saved_design, text_of }
 import ../rules/presets { Preset }
 import ../rules/samples { box, smooth, weight_at }
 
@@ -13,8 +13,7 @@ fn reason(tab: BrowserTab) -> Text { text_of(tab, "#refusal") }
 
 fn tern_refused_2400() -> BrowserTab {
   tab = open_with(Preset.tern.design())
-  tab.type("Height", "2400")
-  tab.press("enter")
+  enter_height(tab, "2400")
   tab
 }
 

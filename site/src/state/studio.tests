@@ -1,7 +1,7 @@
 import json
 import random
 import test_tabs { BrowserTab, becomes_true, css, open_tab }
-import ../browsing { open_with, saved_design }
+import ../browsing { figure, open_with, saved_design }
 import ../rules/figures
 import ../rules/presets { Preset }
 import ../rules/samples { corner, half_disc, slab, weight_at }
@@ -14,8 +14,6 @@ fn new_tab() -> BrowserTab {
   tab
 }
 
-fn mass_shown(tab: BrowserTab) -> Text { tab.texts(css(".summary dd"))[1] }
-
 test "a reshaped tern outlasts two starting shapes and a reload" {
   tab = new_tab()
   expect not tab.is_visible("My last design")
@@ -26,7 +24,7 @@ test "a reshaped tern outlasts two starting shapes and a reload" {
   expect saved_design(tab) == Preset.seed.piece().design
   tab.click("My last design")
   expect saved_design(tab) == Design { ..Preset.tern.piece().design, thickness: 100 }
-  expect mass_shown(tab) == "1,813 kg"
+  expect figure(tab, "Mass") == "1,813 kg"
 }
 
 // The page draws the kept design, so its picture says which that is.
@@ -49,7 +47,7 @@ test "two designs of her own swap places, and Undo and Redo swap them too" {
   expect saved_design(tab) == half_disc() and is_offered(tab, slab())
   tab.click("Redo")
   tab.reload()
-  expect mass_shown(tab) == "1,570 kg" and is_offered(tab, half_disc())
+  expect figure(tab, "Mass") == "1,570 kg" and is_offered(tab, half_disc())
 }
 
 test "only the latest is kept, and it stays through other changes" {
@@ -80,7 +78,7 @@ test "two tabs share the kept design, and neither's Undo takes it from the other
   expect becomes_true(5s, () => is_offered(first, slab()))
   first.type("Thickness", "100 mm thick")
   first.click("My last design")
-  expect becomes_true(5s, () => mass_shown(second) == "1,570 kg")
+  expect becomes_true(5s, () => figure(second, "Mass") == "1,570 kg")
   expect is_offered(second, Preset.moon.design()) and second.is_disabled("Undo")
 }
 
@@ -103,7 +101,7 @@ test "a kept design that couldn't be built isn't offered" {
   }))
 
   tab.reload()
-  expect mass_shown(tab) == "1,233 kg" and not tab.is_visible("My last design")
+  expect figure(tab, "Mass") == "1,233 kg" and not tab.is_visible("My last design")
 }
 
 // Makes a design of her own from whatever is on the board. Each number gives a different one.

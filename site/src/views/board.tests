@@ -2,7 +2,8 @@ import json
 import random
 import test_tabs { BrowserTab, css }
 import ../browsing {
-  finger, millimeters_per_pixel, mouse, on_board, open_with, saved_design, second_finger, text_of,
+  figure, finger, millimeters_per_pixel, mouse, on_board, open_with, saved_design, second_finger,
+  text_of,
 }
 import ../rules/design { Design }
 import ../rules/plane { Point }
@@ -54,9 +55,9 @@ test "a second finger is ignored, and a canceled touch puts everything back" {
   finger.press(tab, on_board(tab, 500, 1000))
   second_finger.click(tab, on_board(tab, 20, -20))
   finger.move(tab, on_board(tab, 1000, 1000))
-  expect tab.texts(css(".summary dd"))[0] == "1.50 × 2.00 m"
+  expect figure(tab, "Size") == "1.50 × 2.00 m"
   tab.cancel_touch()
-  expect tab.texts(css(".summary dd"))[0] == "1.00 × 2.00 m" and tab.is_disabled("Undo")
+  expect figure(tab, "Size") == "1.00 × 2.00 m" and tab.is_disabled("Undo")
 }
 
 test "another tab's save ends a drag, and isn't overwritten by it" {

@@ -1,5 +1,5 @@
 import test_tabs { BrowserTab, css }
-import ../browsing { lean, open_with, saved_design, text_of }
+import ../browsing { figure, lean, open_file, open_with, saved_design, text_of }
 import ../rules/design { Design }
 import ../rules/presets { Preset }
 import ../rules/samples { half_disc, slab }
@@ -13,11 +13,6 @@ fn download(tab: BrowserTab, button: Str) -> Text {
   before = tab.downloads().size
   tab.click(button)
   tab.downloads()[before].text()
-}
-
-fn open_file(tab: BrowserTab, contents: [u8]) {
-  tab.add_file("chosen.json", "application/json", contents)
-  tab.type("Open design", "chosen.json")
 }
 
 test "a saved design opens as it was, as one step that Undo reverses, and opens again" {
@@ -35,7 +30,7 @@ test "a saved design opens as it was, as one step that Undo reverses, and opens 
 test "a file's own thickness is weighed, and shown in the menu" {
   tab = open_with(thin_tern())
   open_file(tab, download(tab, "Save design").replace(`"thickness":100`, `"thickness":120`))
-  expect tab.texts(css(".summary dd"))[1] == "2,175 kg" and tab.value("Thickness") == "120"
+  expect figure(tab, "Mass") == "2,175 kg" and tab.value("Thickness") == "120"
   expect tab.count(css("option[value='120']", text: "120 mm thick")) == 1
 }
 

@@ -1,6 +1,8 @@
 import json
 import test_tabs { BrowserTab, becomes_true, css }
-import ../browsing { finger, middle_of, mouse, on_board, open_with, saved_design, text_of }
+import ../browsing {
+  enter_height, figure, finger, middle_of, mouse, on_board, open_with, saved_design, text_of,
+}
 import ../rules/design { Design }
 import ../rules/presets { Preset }
 import ../rules/samples { box, corner, post, smooth, weight_at }
@@ -10,12 +12,6 @@ import ../rules/vector { Vector }
 
 with test_tabs
 
-fn enter(tab: BrowserTab, typed: Str) {
-  tab.type("Height", typed)
-  tab.press("enter")
-}
-
-fn figures_of(tab: BrowserTab) -> List<Text> { tab.texts(css(".summary dd")) }
 fn headline(tab: BrowserTab) -> Text { text_of(tab, "#verdict strong") }
 fn detail(tab: BrowserTab) -> Text { text_of(tab, "#verdict span") }
 
@@ -23,11 +19,11 @@ test "the tern grows to 2,200 on Enter and not before, and is the same after a r
   tab = open_with(Preset.tern.design())
   expect tab.value("Height") == "1,950"
   tab.type("Height", "2200")
-  expect figures_of(tab)[0] == "2.60 × 1.95 m" and saved_design(tab) == Preset.tern.design()
+  expect figure(tab, "Size") == "2.60 × 1.95 m" and saved_design(tab) == Preset.tern.design()
   tab.press("enter")
   for _ in 0..2 {
     expect tab.value("Height") == "2,200"
-    expect figures_of(tab)[..2] == ["2.93 × 2.20 m", "3,462 kg"]
+    expect figure(tab, "Size") == "2.93 × 2.20 m" and figure(tab, "Mass") == "3,462 kg"
     expect headline(tab) == "It sways and comes back, leaning 6.4° right."
     expect detail(tab).starts_with("It takes 2,123 N, about 6 adults, to push it onto its face")
     tab.focus("Weight 1")
@@ -47,9 +43,9 @@ fn grown_slab() -> Design {
 test "a slab stays put at its own height, and another is one step for Undo and Redo" {
   tab = open_with(low_slab())
   expect tab.value("Height") == "400"
-  enter(tab, "400")
+  enter_height(tab, "400")
   expect saved_design(tab) == low_slab() and tab.is_disabled("Undo")
-  enter(tab, "1,000")
+  enter_height(tab, "1,000")
   expect saved_design(tab) == grown_slab()
   tab.click("Undo")
   expect saved_design(tab) == low_slab() and tab.value("Height") == "400"
@@ -194,11 +190,11 @@ test "a tern with its suggested ballast grows to 2,000, and is told which height
   tab.click("Add the ballast")
   ballasted = saved_design(tab)
   expect ballasted.weights[1..] == [weight_at(620, -121, 313), weight_at(1003, 511, 30)]
-  enter(tab, "2000")
+  enter_height(tab, "2000")
   expect tab.value("Height") == "2,000" and text_of(tab, "#refusal") == ""
   tab.click("Undo")
   expect saved_design(tab) == ballasted
-  enter(tab, "1998")
+  enter_height(tab, "1998")
   expect text_of(tab, "#refusal")
     == "It can’t be 1,998 mm tall. A wall would be under 20 mm, only because of rounding."
       + " The nearest height that works is 1,999 mm."
@@ -209,7 +205,7 @@ test "at 1,973 that tern's weights are rounded away from their walls, which move
   tab.click("With lead")
   tab.type("Wanted lean", "15")
   tab.click("Add the ballast")
-  enter(tab, "1973")
+  enter_height(tab, "1973")
   expect tab.value("Height") == "1,973" and headline(tab).ends_with(" leaning 14.6° right.")
   expect saved_design(tab).weights
     == [weight_at(-222, -693, 172), weight_at(657, -147, 317), weight_at(1045, 492, 30)]
@@ -220,18 +216,18 @@ test "a curve that's steered by two close points misses its height, and the fiel
     outline: [smooth(-700, 0), smooth(-690, -44), corner(700, 0), smooth(0, 500)],
   })
 
-  enter(tab, "2000")
+  enter_height(tab, "2000")
   expect tab.value("Height") == "1,995" and text_of(tab, "#refusal") == ""
 }
 
 test "a smaller moon is green, and a still smaller one could be pushed over" {
   tab = open_with(Preset.moon.design())
   expect tab.value("Height") == "1,890"
-  enter(tab, "1,200")
-  expect figures_of(tab)[1] == "760 kg"
+  enter_height(tab, "1,200")
+  expect figure(tab, "Mass") == "760 kg"
   expect text_of(tab, ".good #verdict strong") == "It sways and comes back, leaning 3.4° right."
   expect detail(tab).contains("476 N, about 2 adults, to push it onto its face")
-  enter(tab, "800")
+  enter_height(tab, "800")
   expect headline(tab) == "One person could push it onto its face."
 
   // A perfect copy would take 317 N, and rounding its points moves that by well under 1%.
@@ -240,16 +236,17 @@ test "a smaller moon is green, and a still smaller one could be pushed over" {
 
 test "a taller seed blows over in the gust that it stood, and the site stays" {
   tab = open_with(Preset.seed.design(), site: Site { gust: 36 })
-  expect tab.is_visible(css(".summary.good")) and figures_of(tab).last() == "38 m/s"
-  enter(tab, "2,500")
-  expect headline(tab) == "The wind could blow it over." and figures_of(tab).last() == "36 m/s"
+  expect tab.is_visible(css(".summary.good")) and figure(tab, "Blows over at") == "38 m/s"
+  enter_height(tab, "2,500")
+  expect headline(tab) == "The wind could blow it over."
+    and figure(tab, "Blows over at") == "36 m/s"
   expect tab.value("Strongest gust") == "36"
 }
 
 test "a refused height is explained, and leaves the tern and its figure as they were" {
   tab = open_with(Preset.tern.design())
   for typed in ["299", "2601", "1500.5", "tall", "", "2400", "2400"] {
-    enter(tab, typed)
+    enter_height(tab, typed)
     expect text_of(tab, "#refusal")
       == if typed == "2400" {
         "It can’t be 2,400 mm tall. It would be 3.2 m wide, and the plate is 3 m."
@@ -261,7 +258,7 @@ test "a refused height is explained, and leaves the tern and its figure as they 
     expect saved_design(tab) == Preset.tern.design()
   }
 
-  enter(tab, "1950")
+  enter_height(tab, "1950")
   expect text_of(tab, "#refusal") == "" and tab.value("Height") == "1,950"
 }
 
@@ -284,14 +281,14 @@ test "a post's height follows a drag and Undo, and at half its size it could be 
   expect tab.value("Height") == "2,100"
   tab.click("Undo")
   expect tab.value("Height") == "2,000"
-  enter(tab, "1,000")
-  expect figures_of(tab)[..2] == ["0.15 × 1.00 m", "471 kg"]
+  enter_height(tab, "1,000")
+  expect figure(tab, "Size") == "0.15 × 1.00 m" and figure(tab, "Mass") == "471 kg"
   expect headline(tab) == "One person could tip it over." and detail(tab).contains(" 345 N")
 }
 
 test "a resized moon is kept as her last design" {
   tab = open_with(Preset.moon.design())
-  enter(tab, "1,200")
+  enter_height(tab, "1,200")
   smaller = saved_design(tab)
   tab.click("Seed")
   expect tab.value("Height") == "2,200"
@@ -305,7 +302,7 @@ test "resizing leaves her last design alone, the first time and the next" {
   hers = saved_design(tab)
   tab.click("Moon")
   for typed in ["1,500", "1,600"] {
-    enter(tab, typed)
+    enter_height(tab, typed)
     tab.reload()
     expect tab.value("Height") == typed
   }
@@ -318,7 +315,7 @@ test "the suggested ballast and the tabletop model are those of the resized piec
   tab = open_with(Preset.moon.design())
   tab.click("Suggest ballast")
   before = (text_of(tab, "#advice"), text_of(tab, "#instructions"))
-  enter(tab, "1,500")
+  enter_height(tab, "1,500")
   after = (text_of(tab, "#advice"), text_of(tab, "#instructions"))
   expect after.0 != before.0 and after.1 != before.1
   tab.reload()
@@ -352,21 +349,21 @@ test "a refusal can still be read when the field was left for the board" {
 
 test "it goes at Escape, or when the piece changes" {
   tab = open_with(low_slab())
-  enter(tab, "tall")
+  enter_height(tab, "tall")
   expect tab.is_visible(css("#refusal"))
   tab.press("escape")
   expect not tab.is_visible(css("#refusal"))
-  enter(tab, "tall")
+  enter_height(tab, "tall")
   tab.click("Moon")
   expect not tab.is_visible(css("#refusal"))
-  enter(tab, "tall")
+  enter_height(tab, "tall")
   tab.click("Undo")
   expect not tab.is_visible(css("#refusal"))
 }
 
 test "the keys for Undo and Redo work straight after Enter, but not in the middle of typing" {
   tab = open_with(low_slab())
-  enter(tab, "1,000")
+  enter_height(tab, "1,000")
   tab.press("ctrl+z")
   expect saved_design(tab) == low_slab() and tab.value("Height") == "400"
   tab.press("ctrl+shift+z")

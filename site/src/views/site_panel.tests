@@ -1,5 +1,5 @@
 import test_tabs { BrowserTab, becomes_true, css, open_tab, wait }
-import ../browsing { lean, open_with, saved_design, text_of }
+import ../browsing { figure, lean, open_file, open_with, saved_design, text_of }
 import ../rules/design { Design }
 import ../rules/design_file
 import ../rules/presets { Preset }
@@ -58,8 +58,7 @@ test "the site is in no file, and opening one leaves it alone" {
 
   files = tab.downloads().map(file => file.text())
   expect files.size == 4 and files[..2] == files[2..]
-  tab.add_file("slab.json", "application/json", design_file.write(slab()))
-  tab.type("Open design", "slab.json")
+  open_file(tab, design_file.write(slab()))
   expect saved_design(tab) == slab() and lean(tab) == "3.3° right"
 }
 
@@ -110,15 +109,14 @@ test "a slope across makes the tern easier to push onto its face, and changes no
   expect text_of(tab, ".good #verdict strong") == "It sways and comes back, leaning 6.6° right."
   expect text_of(tab, "#verdict span")
     .starts_with("It takes 1,032 N, about 3 adults, to push it onto")
-  expect tab.texts(css(".summary dd"))[3..] == ["3.2°", "30 m/s"]
+  expect figure(tab, "Falls on its face at") == "3.2°" and figure(tab, "Blows over at") == "30 m/s"
   expect on_level.contains("center at 818 mm") and text_of(tab, ".poses td") == on_level
 }
 
 test "the summary gives the gust that blows it over, even in still air" {
   (thickness, gust) = each((150, "38 m/s"), (100, "26 m/s"))
   tab = open_with(Design { ..Preset.tern.design(), thickness })
-  expect tab.texts(css(".summary dt"))[4] == "Blows over at"
-    and tab.texts(css(".summary dd"))[4] == gust
+  expect figure(tab, "Blows over at") == gust
 }
 
 test "the tern turns red when the gust reaches it, and stays so after a reload" {
@@ -139,7 +137,7 @@ test "with each setting at its end, the boulder's figures stop at 0" {
   tab = open_with(Preset.boulder.design())
   for setting in ["Slope along", "Slope across", "Strongest gust"] { tab.press_in(setting, "end") }
   expect text_of(tab, ".poor #verdict strong") == "It falls on its face on this ground."
-  expect tab.texts(css(".summary dd"))[3..] == ["0.0°", "0 m/s"]
+  expect figure(tab, "Falls on its face at") == "0.0°" and figure(tab, "Blows over at") == "0 m/s"
   expect text_of(tab, "#site")
     == "Its site has ground that falls 5.0° to the right and 5.0° toward a face, with gusts of up to 60 m/s."
 }

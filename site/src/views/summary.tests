@@ -6,6 +6,8 @@ import ../rules/samples { box, half_disc }
 
 test "a half disc's figures are the textbook's" with test_tabs {
   tab = open_with(half_disc())
+  expect text_of(tab, ".summary dt")
+    == "Size | Mass | One sway | Falls on its face at | Blows over at"
   expect text_of(tab, ".summary dd") == "2.00 × 1.00 m | 1,233 kg | 2.5 s | 5.0° | 30 m/s"
 
   // It tips at 90° + atan(0.424), and its 12,096 N act on a lever of at most 0.424 m against 1.2 m.

@@ -1,6 +1,7 @@
 import test_tabs { BrowserTab, css, wait }
 import ../browsing {
-  finger, middle_of, mouse, on_board, open_with, saved_design, scroll_to, text_of,
+  enter_height, figure, finger, middle_of, mouse, on_board, open_file, open_with, saved_design,
+  scroll_to, text_of,
 }
 import ../rules/design { Design }
 import ../rules/presets { Preset }
@@ -65,7 +66,7 @@ test "Escape or Undo in the middle of a drag puts the shape back for good" {
   mouse.move(tab, on_board(tab, -800, 0))
   mouse.lift(tab)
   expect saved_design(tab) == slab()
-  expect text_of(tab, ".summary dd").starts_with("1.00 × 2.00 m")
+  expect figure(tab, "Size") == "1.00 × 2.00 m"
 }
 
 // Goes to a control by the Tab key alone, as someone without a mouse has to.
@@ -178,14 +179,8 @@ fn Attempt.make(self, tab: BrowserTab, control: Str) {
       mouse.press(tab, middle_of(tab, control))
       mouse.move(tab, middle_of(tab, control) + Vector { x: 30.0 })
     }
-    :height => {
-      tab.type(control, "tall")
-      tab.press("enter")
-    }
-    :file => {
-      tab.add_file("empty.json", "application/json", [])
-      tab.type("Open design", "empty.json")
-    }
+    :height => enter_height(tab, "tall")
+    :file => open_file(tab, [])
   }
 }
 
