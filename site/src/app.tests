@@ -8,7 +8,7 @@ with test_tabs
 test "a chosen shape is still there after a reload" {
   tab = open_with(slab())
   tab.click("Moon")
-  expect saved_design(tab) == Preset.moon.piece().design
+  expect saved_design(tab) == Preset.moon.design()
   tab.reload()
   expect lean(tab) == "3.4° right"
 }
@@ -29,7 +29,7 @@ test "the page says so, and keeps a copy of that design when the next one is sav
 }
 
 test "the page fits a phone" {
-  tab = open_with(Preset.tern.piece().design)
+  tab = open_with(Preset.tern.design())
   tab.resize(360, 740)
   expect not tab.overflows_horizontally(css("html"))
 }
@@ -82,5 +82,5 @@ test "no number on the page can be parted from its unit, whatever the width" {
 
 test "the page survives being used at random" {
   set_time_limit(120s)
-  open_with(Preset.tern.piece().design).run_random_steps(80)
+  open_with(Preset.tern.design()).run_random_steps(80)
 }

@@ -31,8 +31,8 @@ test "a weight adds only what it weighs beyond the steel that it replaces" {
 
 test "a hole and a weight each count in the inertia, by where they are and by their size" {
   // About the origin, the slab has 2 m² × 5/12 m², and the hole 0.16 m² × (0.4 + 0.16/6) m².
-  pierced = of_design(Design { ..slab(), holes: [box(0, 400, 400, 800)] })
-  expect (pierced.polar / 1e12).is_near(0.765067, 0.000001)
+  holed = of_design(Design { ..slab(), holes: [box(0, 400, 400, 800)] })
+  expect (holed.polar / 1e12).is_near(0.765067, 0.000001)
 
   // The weight counts as 0.050281 m² more steel, at (0.49 + 0.04/2) m².
   weighted = of_design(Design { ..slab(), weights: [weight_at(0, -700, 200)] })

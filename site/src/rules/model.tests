@@ -147,13 +147,13 @@ test "a model of any piece, cut from its file, has the same shape and center of 
 }
 
 test "so has one with lead and tungsten in it, in every sheet and at every scale" {
-  tern = Preset.tern.piece().design
+  tern = Preset.tern.design()
   drawn = Design { ..tern, weights: tern.weights + [weight_at(450, -450, 200, :tungsten)] }
   expect_true_model(Model { sheet: each(Sheet.all), scale: each(Scale.all) }, drawn)
 }
 
 test "the file is an SVG of lines to cut, with the rods in blue as its instructions say" {
-  svg = Model {}.svg(Preset.tern.piece().design)
+  svg = Model {}.svg(Preset.tern.design())
   expect svg.starts_with(`<svg xmlns="http://www.w3.org/2000/svg" `) and svg.contains(`fill="none"`)
   expect svg.contains(`<path stroke="red" `) and svg.contains(`<circle stroke="blue" `)
 }

@@ -96,6 +96,9 @@ pub fn weighed(drawn: Design) -> Patch {
   together(patches)
 }
 
+// The degrees to the right of plumb that a step of the roll stands for.
+pub fn lean_of(step: Int) -> F64 { F64(step) / 10.0 - 180.0 }
+
 // How high the center is when the ring has rolled this many degrees to the right.
 pub fn height(ring: [Vector], center: Vector, degrees: F64) -> F64 {
   (sin, cos) = (degrees.to_radians().sin(), degrees.to_radians().cos())

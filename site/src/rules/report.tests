@@ -3,7 +3,8 @@ import ./design { Design }
 import ./plain
 import ./presets { Preset }
 import ./samples {
-  box, corner, half_disc, keel_block, mirrored, post, regular, slab, weight_at, weighted_disc,
+  box, corner, half_disc, keel_block, mirrored, post, regular, slab, wedge, weight_at,
+  weighted_disc,
 }
 import ./sculpture { Sculpture }
 import ./siting { Site }
@@ -17,7 +18,7 @@ fn headline(drawn: Design, site: Site = Site {}) -> Text { verdict_on(drawn, sit
 
 test "each kind of shape gets its own verdict" {
   expect headline(half_disc()) == "It sways and comes back, upright."
-  expect headline(Preset.seed.piece().design) == "It always comes back, upright."
+  expect headline(Preset.seed.design()) == "It always comes back, upright."
   expect headline(slab()) == "It stands upright, but won’t sway."
   expect headline(Design { outline: box(-50, -1000, 50, 1000) }) == "One person could tip it over."
   on_its_point = Design { outline: [corner(0, 0), corner(500, 900), corner(-500, 900)] }
@@ -47,7 +48,7 @@ test "a wheel that one adult could roll right over is a danger, though it has ju
 
 test "a thin plate that one adult could push onto its face is a danger" {
   // At 50 mm the seed weighs 7,065 N, on a lever of 25 mm against the hand's 1.2 m.
-  seed = Design { ..Preset.seed.piece().design, thickness: 50 }
+  seed = Design { ..Preset.seed.design(), thickness: 50 }
   expect verdict_on(seed) == Verdict {
     tone: :poor,
     headline: "One person could push it onto its face.",
@@ -81,7 +82,7 @@ test "any standing piece gets a warning just if one adult could fell it, in any 
   piece = sketch(each(0..40))
   roll = rolling.roll(piece)
   home = roll.home() else panic("a sketch rests")
-  lean = F64(home.step) / 10.0 - 180.0
+  lean = plain.lean_of(home.step)
   if lean.abs() > 45.0 { return }
   push = plain.lightest_push(piece.design, lean)
   if push < 350.0 { expect verdict(roll).tone == :poor }
@@ -107,15 +108,15 @@ test "any verdict that isn't a warning gives two pushes, and first the lightest 
   expect pushes.size == 2 and pushes[0] <= pushes[1]
 
   // The model needs many places to be this close, and leaves out the first tenth of a degree.
-  lightest = plain.lightest_push(piece.design, F64(home.step) / 10.0 - 180.0, count: 1000)
+  lightest = plain.lightest_push(piece.design, plain.lean_of(home.step), count: 1000)
   expect (pushes[0] / lightest).is_near(1.0, 0.03)
   expect said.detail.contains("steady pushes, and pushing in time with the sway takes less.")
 }
 
 test "the verdict and the warning name the side that's easier" {
-  wedge = Design { outline: [corner(0, 0), corner(900, 0), corner(0, 600)], thickness: 200 }
   small = Design { outline: [corner(0, 0), corner(300, 0), corner(0, 200)], thickness: 250 }
-  (side, drawn, light) = each(("left", wedge, small), ("right", mirrored(wedge), mirrored(small)))
+  (side, drawn, light) =
+    each(("left", wedge(200), small), ("right", mirrored(wedge(200)), mirrored(small)))
   expect verdict_on(drawn).detail
     == "It takes 693 N, about 2 adults, to push it onto its face,"
       + " and 2,078 N, about 6 adults, to tip it 56.3° to the {side}."
@@ -239,7 +240,7 @@ test "no piece goes without a warning if a plain model says that its site would 
   piece = sketch(seed)
   roll = rolling.roll(piece, site: site)
   if verdict(roll).tone == :poor { return }
-  lean = F64((roll.home() else panic("it stands")).step) / 10.0 - 180.0
+  lean = plain.lean_of((roll.home() else panic("it stands")).step)
   expect plain.felling_gust(piece.design, lean, site) > F64(site.gust) * 0.999
 }
 

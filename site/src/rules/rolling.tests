@@ -44,7 +44,7 @@ type Pull = Int where -12 <= it <= 12
 
 // The height of the center of mass, by trying many places on the outline for the lowest.
 fn plain_height(rolled: Roll, step: Int) -> F64 {
-  turn = -F64(step - 1800) * pi / 1800.0
+  turn = -plain.lean_of(step).to_radians()
   places = rolled.outline.flat_map(span => List.filled_by(200, i => span.at(F64(i) / 200.0)))
   places.map(place => (rolled.center - place).turned(turn).y).max() else 0.0
 }
@@ -78,7 +78,7 @@ test "any piece has the mass, and the heights all the way round, of a plain mode
   // With fewer places, the model itself cuts more than the tolerance off a very long span.
   outline = plain.traced(piece.design.outline, count: 600)
   for step in Int(seed) % 31..3600 by 31 {
-    lean = F64(step) / 10.0 - 180.0
+    lean = plain.lean_of(step)
     expect rolled.heights[step].is_near(plain.height(outline, weighed.center, lean), 0.05)
   }
 }
@@ -141,9 +141,8 @@ test "on any slope, weight turns a piece back to each listed pose, and to no oth
   (ring, center) =
     (plain.traced(piece.design.outline, count: 600), plain.weighed(piece.design).center)
   for step in Int(seed) % 31..3600 by 31 {
-    overs = [step, step + 1].map(
-      end => overhang(ring, center, F64(end) / 10.0 - 180.0, F64(along) / 10.0)
-    )
+    overs =
+      [step, step + 1].map(end => overhang(ring, center, plain.lean_of(end), F64(along) / 10.0))
     is_drawn_left = rolled.poses.any(pose => (step - pose.step).floor_mod(3600) < pose.right_reach)
     is_runaway_left = rolled.poses.is_empty() and along < 0
 

@@ -29,9 +29,26 @@ pub fn slab() -> Design {
   Design { outline: box(-500, -1000, 500, 1000), thickness: 100 }
 }
 
+// The slab with a hole and a weight, and then with a second of each.
+pub fn pierced_once() -> Design {
+  Design { ..slab(), holes: [box(0, 400, 200, 600)], weights: [weight_at(0, -500, 100)] }
+}
+
+pub fn pierced_twice() -> Design {
+  var drawn = pierced_once()
+  drawn.holes.push(box(-300, 0, -100, 200))
+  drawn.weights.push(weight_at(200, 0, 50))
+  drawn
+}
+
 // It's 300 mm wide and 2 m tall.
 pub fn post(thickness: Thickness) -> Design {
   Design { outline: box(-150, -1000, 150, 1000), thickness }
+}
+
+// Its right angle is at the origin, so its center of mass is at (300, 200).
+pub fn wedge(thickness: Thickness) -> Design {
+  Design { outline: [corner(0, 0), corner(900, 0), corner(0, 600)], thickness }
 }
 
 // The lower half of a disc whose radius is 1 m. Its center of mass is 4/3π m below the origin.

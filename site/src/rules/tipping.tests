@@ -1,6 +1,5 @@
-import ./design { Design }
 import ./presets { Preset }
-import ./samples { corner, post, slab }
+import ./samples { post, slab, wedge }
 import ./sculpture { Sculpture }
 import ./siting { Site }
 
@@ -22,8 +21,7 @@ test "a standing slab tips when its center is lifted over a corner" {
 
 test "a low wedge is pushed at its top, and goes more easily over its blunt end" {
   // It weighs 2,079 N, with its center 0.3 m from the left end and 0.6 m from the right.
-  wedge = Design { outline: [corner(0, 0), corner(900, 0), corner(0, 600)], thickness: 100 }
-  roll = rolling.roll(Sculpture(wedge))
+  roll = rolling.roll(Sculpture(wedge(100)))
   home = roll.home() else panic("a wedge rests")
   expect easiest(roll, home).side == :left
   expect tip(roll, home, :left).newtons.is_near(1040.0, 3.0)

@@ -50,7 +50,7 @@ test "in any pose on any site, the gust is a plain model's" (seed: u16, site: Si
   for pose in roll.poses {
     (gust, felling) = (
       F64(blows_over_at(roll, pose)),
-      plain.felling_gust(piece.design, F64(pose.step) / 10.0 - 180.0, site),
+      plain.felling_gust(piece.design, plain.lean_of(pose.step), site),
     )
 
     // These are squares, since the root of a hold that's near 0 magnifies the model's error.

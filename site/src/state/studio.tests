@@ -21,9 +21,9 @@ test "a reshaped tern outlasts two starting shapes and a reload" {
   tab.click("Moon")
   tab.click("Seed")
   tab.reload()
-  expect saved_design(tab) == Preset.seed.piece().design
+  expect saved_design(tab) == Preset.seed.design()
   tab.click("My last design")
-  expect saved_design(tab) == Design { ..Preset.tern.piece().design, thickness: 100 }
+  expect saved_design(tab) == Design { ..Preset.tern.design(), thickness: 100 }
   expect figure(tab, "Mass") == "1,813 kg"
 }
 

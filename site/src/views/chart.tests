@@ -1,7 +1,6 @@
 import test_tabs { BrowserTab, css, wait }
 import ../browsing { lean, open_with, text_of }
-import ../rules/design { Design }
-import ../rules/samples { corner, slab }
+import ../rules/samples { slab, wedge }
 import ../rules/siting { Site }
 
 with test_tabs
@@ -25,7 +24,7 @@ test "a slab's chart has four dips, with a crest over each corner" {
 }
 
 test "a wedge's crests aren't evenly spaced about its dips" {
-  tab = open_with(Design { outline: [corner(0, 0), corner(900, 0), corner(0, 600)] })
+  tab = open_with(wedge(150))
   expect leans_of(tab, ".pose-number") == [-90.0, 0.0, 146.0]
   expect leans_of(tab, ".crest") == [-56.0, 72.0, -143.0]
 }
@@ -41,7 +40,7 @@ fn wedge_heights_of(tab: BrowserTab, marks: Str, anchor: F64) -> List<F64> {
 }
 
 test "a wedge's line and marks are at the heights of its center" {
-  tab = open_with(Design { outline: [corner(0, 0), corner(900, 0), corner(0, 600)] })
+  tab = open_with(wedge(150))
 
   // These are the distances from its center to its three sides, and then to its corners.
   drawn = wedge_heights_of(tab, ".pose-number", -0.12) + wedge_heights_of(tab, ".crest", 0.5)

@@ -141,7 +141,7 @@ test "a piece that has no room for more weights is told so, and its shape isn't 
 
 fn sloop_with_weights(count: Size) -> Design {
   weights = [0, -100, 100, -200, 200][..count].map(x => weight_at(x, -600, 20))
-  Design { ..Preset.sloop.piece().design, weights }
+  Design { ..Preset.sloop.design(), weights }
 }
 
 test "a sloop with five small weights is told to try tungsten, which works" {

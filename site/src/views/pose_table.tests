@@ -2,7 +2,7 @@ import test_tabs { css, wait }
 import ../browsing { lean, open_with, text_of }
 import ../rules/design { Design }
 import ../rules/presets { Preset }
-import ../rules/samples { corner, regular, slab }
+import ../rules/samples { regular, slab, wedge }
 
 with test_tabs
 
@@ -22,8 +22,7 @@ test "a slab's four poses are listed once each, in rolling order" {
 
 test "a wedge shows a different tipping point on each side" {
   // It weighs 2,079 N. Its center is 200 mm up, 300 mm from the left end and 600 from the right.
-  wedge = Design { outline: [corner(0, 0), corner(900, 0), corner(0, 600)], thickness: 100 }
-  tab = open_with(wedge)
+  tab = open_with(wedge(100))
   expect tab.texts(css(".pose b"))[1] == "upright"
   expect tab.texts(css(".tip-left b"))[1] == "56.3°, by 3 adults"
   expect tab.texts(css(".tip-left small"))[1] == "1,039 N · 334 J · lifts 161 mm"
@@ -54,7 +53,7 @@ test "a shape with 32 sides has all its poses on one page, numbered, in an order
 
 // Only `screen` tells a no-break space from a plain one.
 test "a line can't end between the tern's 818 and its mm" {
-  tab = open_with(Preset.tern.piece().design)
+  tab = open_with(Preset.tern.design())
   tab.resize(1280, 800)
   expect tab.screen().contains("center at 818\u{a0}mm")
 }

@@ -32,7 +32,7 @@ test "a post that one person could tip is marked as poor" with test_tabs {
 
 test "the tern's verdict gives the push on its face, and then the far harder one to its side"
     with test_tabs {
-  tab = open_with(Design { ..Preset.tern.piece().design, thickness: 100 })
+  tab = open_with(Design { ..Preset.tern.design(), thickness: 100 })
   expect text_of(tab, ".good #verdict strong") == "It sways and comes back, leaning 6.6° right."
   expect text_of(tab, "#verdict span")
     == "It takes 741 N, about 2 adults, to push it onto its face,"
@@ -41,7 +41,7 @@ test "the tern's verdict gives the push on its face, and then the far harder one
 }
 
 test "so does the seed's, though it has just one pose" with test_tabs {
-  tab = open_with(Design { ..Preset.seed.piece().design, thickness: 100 })
+  tab = open_with(Design { ..Preset.seed.design(), thickness: 100 })
   detail = text_of(tab, ".good #verdict span")
   expect detail.starts_with(
     "It takes 589 N, about 2 adults, to push it onto its face, and 3,795 N, about 10 adults, to tip"

@@ -5,7 +5,7 @@ import ../browsing {
 }
 import ../rules/design { Design }
 import ../rules/presets { Preset }
-import ../rules/samples { box, corner, slab, smooth, weight_at }
+import ../rules/samples { box, corner, pierced_twice, slab, smooth, weight_at }
 import ../rules/vector { Vector }
 
 with test_tabs
@@ -79,17 +79,9 @@ fn tab_to(tab: BrowserTab, label: Str) {
   panic("Tab never reaches {label}")
 }
 
-fn pierced() -> Design {
-  Design {
-    ..slab(),
-    holes: [box(0, 400, 200, 600), box(-300, 0, -100, 200)],
-    weights: [weight_at(0, -500, 100), weight_at(200, 0, 50)],
-  }
-}
-
 // Tabs from the tools above the board to each of these in turn.
 fn reach(labels: [Text]) -> BrowserTab {
-  tab = open_with(pierced())
+  tab = open_with(pierced_twice())
   tab.focus("Thickness")
   for label in labels { tab_to(tab, label) }
   tab
@@ -135,7 +127,7 @@ test "whatever a click on a part and then on a tool does, the keys do too" {
   tab = reach(labels)
   use_tool(tab, tool)
   by_keys = saved_design(tab)
-  expect by_keys != pierced()
+  expect by_keys != pierced_twice()
   tab.click("Undo")
   for (x, y) in presses { mouse.click(tab, on_board(tab, x, y)) }
 
