@@ -3,6 +3,7 @@
 import math { pi }
 import ./curve { Knot }
 import ./design { Design }
+import ./samples { half_disc, post, slab, wedge }
 import ./siting { Site }
 import ./vector { Vector }
 
@@ -127,10 +128,21 @@ pub fn levels(ring: [Vector], center: Vector, leans: [F64], slope: F64) -> List<
   found
 }
 
+// `lightest_push` can be trusted to this share of itself, from about 200 N up. It leaves out the
+// first tenth of a degree, so it can be far out for a piece that's all but tipping.
+pub const push_error = 0.03
+
+// Whether one adult's 400 N would fell a piece from this lean, or none if that's too close to call.
+pub fn can_adult_fell(drawn: Design, degrees: F64) -> Bool? {
+  push = lightest_push(drawn, degrees)
+  if (push / 400.0).is_near(1.0, push_error) { none } else { push < 400.0 }
+}
+
 // The lightest level push, in newtons, that fells a piece from this lean: either by rolling it
-// until its center starts to drop, or by tilting it about the edge of its thickness.
-pub fn lightest_push(drawn: Design, degrees: F64, count: Size = 60) -> F64 {
-  (ring, body) = (traced(drawn.outline, count: count), weighed(drawn))
+// until its center starts to drop, or by tilting it about the edge of its thickness. With fewer
+// places, the ring's own corners would pass for tipping points.
+pub fn lightest_push(drawn: Design, degrees: F64) -> F64 {
+  (ring, body) = (traced(drawn.outline, count: 1000), weighed(drawn))
   hand = hand_height(ring, body.center, degrees)
   leverages = [-0.1, 0.1].map(turn => steepest_rise(ring, body.center, degrees, turn))
   least = min(min(leverages[0], leverages[1]), F64(drawn.thickness) / 2.0 / hand)
@@ -164,4 +176,15 @@ pub fn felling_gust(drawn: Design, degrees: F64, site: Site) -> F64 {
   face = together(plate(rings, 1000.0))
   moment = 0.75 * face.mass * height(rings[0], face.center, turned)
   if lever <= 0.0 { 0.0 } else { (body.mass * thickness * 9.81 * lever / moment).sqrt() }
+}
+
+test "the lightest push is within its error of those that were worked out by hand" {
+  // Each is the weight, times its lever, over the hand's height.
+  (drawn, newtons) = each(
+    (slab(), 15_402.0 * 50.0 / 1200.0),
+    (post(400), 18_482.0 * 150.0 / 1200.0),
+    (half_disc(), 12_096.0 * 50.0 / 1000.0),
+    (wedge(400), 8317.0 * 200.0 / 600.0),
+  )
+  expect (lightest_push(drawn, 0.0) / newtons).is_near(1.0, push_error)
 }

@@ -76,7 +76,6 @@ test "the warning names the face if the two pushes read the same, and not if the
   expect headline(Design { outline: narrower }) == "One person could tip it over."
 }
 
-// The plain model's pushes are rough, so it can't judge those that are near an adult's 400 N.
 test "any standing piece gets a warning just if one adult could fell it, in any direction" {
   set_time_limit(120s)
   piece = sketch(each(0..40))
@@ -84,9 +83,8 @@ test "any standing piece gets a warning just if one adult could fell it, in any 
   home = roll.home() else panic("a sketch rests")
   lean = plain.lean_of(home.step)
   if lean.abs() > 45.0 { return }
-  push = plain.lightest_push(piece.design, lean)
-  if push < 350.0 { expect verdict(roll).tone == :poor }
-  if push > 450.0 { expect verdict(roll).tone != :poor }
+  is_risky = plain.can_adult_fell(piece.design, lean) else return
+  expect (verdict(roll).tone == :poor) == is_risky
 }
 
 // Each number that a text gives in newtons, in order.
@@ -106,10 +104,8 @@ test "any verdict that isn't a warning gives two pushes, and first the lightest 
   if said.tone == :poor { return }
   pushes = newtons_in(said.detail)
   expect pushes.size == 2 and pushes[0] <= pushes[1]
-
-  // The model needs many places to be this close, and leaves out the first tenth of a degree.
-  lightest = plain.lightest_push(piece.design, plain.lean_of(home.step), count: 1000)
-  expect (pushes[0] / lightest).is_near(1.0, 0.03)
+  lightest = plain.lightest_push(piece.design, plain.lean_of(home.step))
+  expect (pushes[0] / lightest).is_near(1.0, plain.push_error)
   expect said.detail.contains("steady pushes, and pushing in time with the sway takes less.")
 }
 

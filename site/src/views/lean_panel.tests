@@ -114,7 +114,6 @@ test "the warning is about the wanted lean, and not the most upright one" {
   expect text_of(tab, "#advice") == "It rests at that lean now."
 }
 
-// The plain model's pushes are rough, so it can't judge those that are near an adult's 400 N.
 test "on any piece, a suggestion has a warning just if one adult could then fell it from that lean" {
   set_time_limit(120s)
   tab = open_with(sketch(each(0, 1, 3, 4, 6, 38)).design)
@@ -123,9 +122,10 @@ test "on any piece, a suggestion has a warning just if one adult could then fell
     if not tab.is_visible("Add the ballast") { continue }
     is_warned = text_of(tab, "#advice").contains("One person could")
     tab.click("Add the ballast")
-    push = plain.lightest_push(saved_design(tab), F64(wanted))
-    if push < 350.0 { expect is_warned }
-    if push > 450.0 { expect not is_warned }
+    if plain.can_adult_fell(saved_design(tab), F64(wanted)) is some(is_risky) {
+      expect is_warned == is_risky
+    }
+
     tab.click("Undo")
   }
 }
