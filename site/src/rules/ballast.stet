@@ -32,8 +32,6 @@ pub fn suggest(piece: Sculpture, step: Int, metal: Metal, site: Site = Site {}) 
     plan.added.size <= 4 and every weight in plan.added { weight.metal == metal }
   }
 
-  claim if result is some(plan) { rests_at(plan.piece, step, site) }
-
   // The wanted lean is in the list of resting poses that the page will show.
   claim if result is some(plan) {
     any pose in rolling.roll(plan.piece, site: site).poses { pose.step == step.floor_mod(3600) }
