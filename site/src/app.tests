@@ -1,9 +1,26 @@
 import json
-import test_tabs { BrowserTab, css }
-import ./browsing { lean, mouse, on_board, open_with, saved_design, text_of }
+import test_tabs { BrowserTab, css, open_tab }
+import ./browsing { figure, lean, mouse, on_board, open_with, saved_design, text_of }
 import ./rules/samples { slab, weight_at }
 
 with test_tabs
+
+test "README.md's example stands the tern upright, and downloads its model" {
+  tab = open_tab("/")
+  expect text_of(tab, "#verdict strong") == "It sways and comes back, leaning 6.6° right."
+  tab.click("Suggest ballast")
+  expect text_of(tab, "#advice")
+    == "Put 150 kg of tungsten in 1 pocket, 280 mm across, where the board shows gold."
+  expect figure(tab, "Mass") == "2,719 kg"
+  tab.click("Add the ballast")
+  expect text_of(tab, "#verdict strong") == "It sways and comes back, upright."
+  expect figure(tab, "Mass") == "2,803 kg"
+  expect text_of(tab, "#instructions")
+    == "Cut it 260 × 195 mm, from sheet 15.0 mm thick. Plug each blue circle (6.6, 9.3 mm) with"
+      + " steel rod, and it will balance as the real one does."
+  tab.click("Download the SVG")
+  expect tab.downloads().map(file => file.name) == ["rocker-1-to-10-plywood.svg"]
+}
 
 test "a chosen shape is still there after a reload" {
   tab = open_with(slab())
