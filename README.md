@@ -53,7 +53,8 @@ The proofs are about calls that return, and don't rule out a panic. These are on
 
 - The figures that the proofs take as given, such as the mass, the pushes and the time of a sway, are
   right. The tests use figures worked out by hand, and a plain model on random pieces and sites.
-- The page's controls go by these rules, and it words, draws and lays out their answers as described below.
+- The page's controls go by these rules, and it words, draws and lays out their answers as described
+  below.
 - The motion never gains energy, and is the same either way. One nudge can't tip a resting piece.
 - An exported model has the piece's shape and center of mass, in every sheet and at every scale.
 
